@@ -1,0 +1,85 @@
+// A cruise as it's asked for: the ship, her legs, and when each port can take her.
+//
+// Everything is a whole number of small units, so that Stet and the C module agree exactly. The
+// ranges are beyond any real ship, and keep the C module's arithmetic inside 64 bits.
+
+pub type Speed = Int where 1 <= it <= 1000            // Tenths of a knot.
+pub type Distance = Int where 0 <= it <= 250_000      // Tenths of a nautical mile.
+pub type DailyBurn = Int where 1 <= it <= 10_000_000  // Kilograms a day.
+
+// Minutes since the start of 1970 in UTC, in the years 0 to 9999.
+pub type Time = Int where earliest <= it <= latest
+pub type Minutes = Int where 0 <= it <= latest - earliest
+
+const earliest = -1_036_120_320
+const latest = 4_223_371_679
+
+pub data Ship { min_speed: Speed, max_speed: Speed, burn_at_max_speed: DailyBurn }
+  where min_speed <= max_speed
+
+// Both ends are inside the window.
+pub data Window { opens: Time, closes: Time } where opens <= closes
+
+pub const any_time = Window { opens: earliest, closes: latest }
+
+pub data SlowZone { name: Text, distance: Distance, limit: Speed }
+
+// Windows may come in any order, and may overlap. A port with no tide has `any_time` as its tides.
+pub data Port {
+  name: Text,
+  windows: List<Window>,
+  arrival_tides: List<Window>,
+  departure_tides: List<Window>,
+  min_stay: Minutes,
+}
+
+// `open_water` is the part of the leg that's in no slow zone.
+pub data Leg { open_water: Distance, slow_zones: List<SlowZone>, to: Port }
+
+pub data Voyage { ship: Ship, from: Text, departs: Time, legs: List<Leg> }
+
+// A zone's limit holds even if it's below the ship's lowest speed at sea.
+pub fn SlowZone.speed(self, leg_speed: Speed) -> Speed { min(leg_speed, @limit) }
+
+fn minutes_to_cover(distance: Distance, speed: Speed) -> Minutes {
+  // It's long enough to cover the distance, and a minute less wouldn't be.
+  claim (result - 1) * speed < distance * 60 <= result * speed
+
+  (distance * 60).ceil_div(speed)
+}
+
+pub fn Leg.sailing_minutes(self, speed: Speed) -> Int {
+  in_zones = @slow_zones.sum(zone => Int(minutes_to_cover(zone.distance, zone.speed(speed))))
+  minutes_to_cover(@open_water, speed) + in_zones
+}
+
+pub fn is_within(windows: [Window], time: Int) -> Bool {
+  windows.any(window => window.opens <= time <= window.closes)
+}
+
+// The first minute from `time` on that's inside one of the windows.
+pub fn first_within(windows: [Window], time: Int) -> Time? {
+  var first: Time? = none
+  for window in windows {
+    if window.closes < time { continue }
+    start = max(window.opens, time)
+    if first is some(best) and best <= start { continue }
+    first = start
+  }
+
+  first
+}
+
+// When the ship may arrive: the times that are both in an arrival window and on a tide.
+pub fn Port.allowed_windows(self) -> List<Window> {
+  var allowed = List<Window>()
+  for window in @windows {
+    for tide in @arrival_tides {
+      opens = max(window.opens, tide.opens)
+      closes = min(window.closes, tide.closes)
+      if opens <= closes { allowed.push(Window { opens, closes }) }
+    }
+  }
+
+  allowed
+}
