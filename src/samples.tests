@@ -1,5 +1,5 @@
 // Ships, ports and legs that the tests share.
-import ./voyage { Distance, Leg, Minutes, Port, Ship, Time, Window, any_time }
+import ./voyage { Distance, Leg, Minutes, Port, Ship, Time, Voyage, Window, any_time }
 
 // She sails at 8 to 20 knots, and burns 96 tonnes a day, or 4 an hour, at 20.
 pub const liner = Ship { min_speed: 80, max_speed: 200, burn_at_max_speed: 96_000 }
@@ -17,3 +17,6 @@ pub fn tidal_port(windows: [Window], tides: [Window], min_stay: Minutes = 0) -> 
 pub fn open_leg(distance: Distance, take to: Port) -> Leg {
   Leg { open_water: distance, slow_zones: [], to }
 }
+
+// The liner's voyage, which departs at minute 0.
+pub fn cruise(legs: [Leg]) -> Voyage { Voyage { ship: liner, from: "Home", departs: 0, legs } }

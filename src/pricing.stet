@@ -1,0 +1,45 @@
+// What each leg takes, in minutes and in fuel, at each speed that the ship can be ordered to sail.
+import ./shore { Kilograms, Shore }
+import ./voyage { Leg, Ship, Speed, Time, Voyage }
+
+// One way to sail a leg.
+pub data Pace { speed: Speed, minutes: Int, fuel: Kilograms }
+
+pub data PricedLeg { leg: Leg, paces: List<Pace> }
+
+pub type PricedVoyage {
+  pub readonly ship: Ship,
+  pub readonly departs: Time,
+  pub readonly legs: List<PricedLeg>,
+}
+  claim every priced in @legs { has_every_pace(@ship, priced) }
+
+// There's one pace for each tenth of a knot in the ship's range, with the time that the leg takes.
+pub spec fn has_every_pace(ship: Ship, priced: PricedLeg) -> Bool {
+  priced.paces.size == ship.max_speed - ship.min_speed + 1 and every step, pace in priced.paces {
+    pace.speed == ship.min_speed + step and pace.minutes == priced.leg.sailing_minutes(pace.speed)
+  }
+}
+
+fn price_leg(ship: Ship, take leg: Leg) -> PricedLeg {
+  claim result.leg == old leg and has_every_pace(ship, result)
+
+  speeds = List.filled_by(ship.max_speed - ship.min_speed + 1, step => Speed(ship.min_speed + step))
+  fuels = Shore.estimate(ship, leg, speeds)
+  var paces = List<Pace>()
+  for step, speed in speeds {
+    paces.push(Pace { speed, minutes: leg.sailing_minutes(speed), fuel: fuels[step] })
+  }
+
+  PricedLeg { leg, paces }
+}
+
+pub fn price(voyage: Voyage) -> PricedVoyage {
+  claim result.ship == voyage.ship and result.departs == voyage.departs
+  claim result.legs.size == voyage.legs.size
+  claim every at, leg in voyage.legs { result.legs[at].leg == leg }
+
+  var legs = List<PricedLeg>()
+  for leg in voyage.legs { legs.push(price_leg(voyage.ship, leg)) }
+  PricedVoyage { ship: voyage.ship, departs: voyage.departs, legs }
+}

@@ -1,0 +1,80 @@
+// A timetable has a passage for each leg. This module says what makes one valid.
+import ./pricing { Pace, PricedLeg, PricedVoyage }
+import ./voyage { Window, is_within }
+
+// One leg and the stay that follows it. The ship sails as soon as she departs, waits outside the
+// port until she arrives, and is in port until she leaves. These are Ints and not Times, since a
+// late timetable from the old module may run off the end of the calendar.
+pub data Passage { departs: Int, pace: Pace, arrives: Int, leaves: Int }
+
+pub fn Passage.waiting(self) -> Int { @arrives - @departs - @pace.minutes }
+pub fn Passage.stay(self) -> Int { @leaves - @arrives }
+
+pub spec fn is_in(windows: [Window], time: Int) -> Bool {
+  any window in windows { window.opens <= time <= window.closes }
+}
+
+pub spec fn keeps_rules(priced: PricedLeg, passage: Passage) -> Bool {
+  priced.paces.has(passage.pace)
+    and passage.departs + passage.pace.minutes <= passage.arrives
+    and is_in(priced.leg.to.windows, passage.arrives)
+    and is_in(priced.leg.to.arrival_tides, passage.arrives)
+    and passage.leaves - passage.arrives >= priced.leg.to.min_stay
+    and is_in(priced.leg.to.departure_tides, passage.leaves)
+}
+
+pub spec fn is_valid(voyage: PricedVoyage, passages: [Passage]) -> Bool {
+  passages.size == voyage.legs.size and every at, passage in passages {
+    keeps_rules(voyage.legs[at], passage)
+      and passage.departs == if at == 0 { voyage.departs } else { passages[at - 1].leaves }
+  }
+}
+
+pub table Breach | message: Str {
+  missed_window  | "misses every allowed window"
+  short_stay     | "cuts the stay short"
+  no_tide        | "has no tide to leave on"
+  wrong_start    | "starts from the wrong time"
+  wrong_pace     | "has a speed, a time or a fuel figure that the ship can't meet"
+}
+
+pub data Fault { leg: Size, breach: Breach }
+
+fn find_breach(priced: PricedLeg, departs: Int, passage: Passage) -> Breach? {
+  claim (result is none) == (passage.departs == departs and keeps_rules(priced, passage))
+
+  to = priced.leg.to
+  if passage.departs != departs { return :wrong_start }
+  if not priced.paces.has(passage.pace) { return :wrong_pace }
+  if passage.departs + passage.pace.minutes > passage.arrives { return :wrong_pace }
+  if not is_within(to.windows, passage.arrives) { return :missed_window }
+  if not is_within(to.arrival_tides, passage.arrives) { return :missed_window }
+  if passage.leaves < passage.arrives + to.min_stay { return :short_stay }
+  if not is_within(to.departure_tides, passage.leaves) { return :no_tide }
+  none
+}
+
+pub fn first_fault(voyage: PricedVoyage, passages: [Passage]) -> Fault? {
+  require passages.size == voyage.legs.size
+  claim (result is none) == is_valid(voyage, passages)
+
+  for at, passage in passages {
+    departs = if at == 0 { voyage.departs } else { passages[at - 1].leaves }
+    if find_breach(voyage.legs[at], departs, passage) is some(breach) {
+      return Fault { leg: at, breach }
+    }
+  }
+
+  none
+}
+
+pub data Totals { sailing: Int, waiting: Int, in_port: Int, fuel: Int }
+
+pub fn totals(passages: [Passage]) -> Totals {
+  Totals {
+    sailing: passages.sum(passage => passage.pace.minutes),
+    waiting: passages.sum(passage => passage.waiting()),
+    in_port: passages.sum(passage => passage.stay()),
+    fuel: passages.sum(passage => Int(passage.pace.fuel)),
+  }
+}
