@@ -15,3 +15,50 @@ int64_t office_fuel(const struct office_ship *ship, struct office_route route, i
   }
   return fuel;
 }
+
+/* Each stretch is rounded up to a whole minute. */
+static int64_t sailing_minutes(struct office_route route, int64_t speed) {
+  int64_t minutes = 0;
+  for (size_t i = 0; i < route.count; i++) {
+    int64_t v = speed_over(route.stretches[i], speed);
+    minutes += (route.stretches[i].distance * 60 + v - 1) / v;
+  }
+  return minutes;
+}
+
+/* Of the windows that haven't closed by this time, returns the first to open, or NULL. */
+static const struct office_window *next_window(struct office_windows windows, int64_t time) {
+  const struct office_window *next = NULL;
+  for (size_t i = 0; i < windows.count; i++) {
+    const struct office_window *window = &windows.items[i];
+    if (window->closes >= time && (!next || window->opens < next->opens)) next = window;
+  }
+  return next;
+}
+
+static int64_t later(int64_t a, int64_t b) { return a > b ? a : b; }
+
+struct office_passage office_schedule(const struct office_ship *ship, const struct office_leg *leg,
+                                      int64_t departs) {
+  int64_t soonest = departs + sailing_minutes(leg->route, ship->max_speed);
+  const struct office_window *window = next_window(leg->arrival, soonest);
+  int64_t arrives = soonest;
+  if (window) arrives = later(soonest, window->opens + (window->closes - window->opens) / 2);
+
+  /* This ends, since full speed is fast enough. */
+  int64_t speed = ship->min_speed;
+  while (departs + sailing_minutes(leg->route, speed) > arrives) speed++;
+
+  int64_t leaves = arrives + leg->min_stay;
+  const struct office_window *tide = next_window(leg->departure, leaves);
+  if (tide) leaves = later(leaves, tide->opens);
+
+  return (struct office_passage){
+      .departs = departs,
+      .speed = speed,
+      .sailing_minutes = sailing_minutes(leg->route, speed),
+      .fuel = office_fuel(ship, leg->route, speed),
+      .arrives = arrives,
+      .leaves = leaves,
+  };
+}

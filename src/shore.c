@@ -24,6 +24,15 @@ static struct office_route route_of(Ship ship, Leg leg) {
   return (struct office_route){.stretches = stretches, .count = count};
 }
 
+static struct office_windows windows_of(WindowList windows) {
+  struct office_window *items = stet_allocate(windows.size * sizeof *items);
+  for (size_t i = 0; i < windows.size; i++) {
+    Window window = windows.data[i];
+    items[i] = (struct office_window){.opens = window.opens, .closes = window.closes};
+  }
+  return (struct office_windows){.items = items, .count = windows.size};
+}
+
 static IntList shore_estimate(Ship ship, Leg leg, IntList speeds) {
   struct office_ship office_ship = ship_of(ship);
   struct office_route route = route_of(ship, leg);
@@ -32,4 +41,21 @@ static IntList shore_estimate(Ship ship, Leg leg, IntList speeds) {
     stet_push(&fuels, office_fuel(&office_ship, route, speeds.data[i]));
   }
   return fuels;
+}
+
+static Passage shore_schedule(Ship ship, Leg leg, WindowList allowed, int64_t departs) {
+  struct office_ship office_ship = ship_of(ship);
+  struct office_leg office_leg = {
+      .route = route_of(ship, leg),
+      .arrival = windows_of(allowed),
+      .departure = windows_of(leg.to.departure_tides),
+      .min_stay = leg.to.min_stay,
+  };
+  struct office_passage passage = office_schedule(&office_ship, &office_leg, departs);
+  return (Passage){
+      .departs = passage.departs,
+      .pace = {.speed = passage.speed, .minutes = passage.sailing_minutes, .fuel = passage.fuel},
+      .arrives = passage.arrives,
+      .leaves = passage.leaves,
+  };
 }

@@ -1,6 +1,7 @@
 // These tests call the real C code.
-import ./samples { deep_port, liner, open_leg }
-import ./voyage { DailyBurn, Distance, SlowZone, any_time }
+import ./pricing { Pace }
+import ./samples { cruise, deep_port, liner, open_leg, tidal_port, window }
+import ./voyage { DailyBurn, Distance, Port, SlowZone, any_time }
 
 test "half the speed burns a quarter of the fuel" {
   day_at_full_speed = open_leg(4800, deep_port([any_time]))
@@ -31,4 +32,40 @@ test "an estimate is the cube law's, to the nearest kilogram" (
   exact = F64(burn) * (F64(speed) / F64(max_speed)).powi(3) * days
   fuels = Shore.estimate(ship, open_leg(distance, deep_port([any_time])), [speed])
   expect (F64(fuels[0]) - exact).abs() <= 0.501
+}
+
+// The liner takes from 300 to 750 minutes over these 100 miles.
+fn hundred_miles(to: Port) -> Passage { old_timetable(cruise([open_leg(1000, to)]))[0] }
+
+test "the old module aims for the middle of the window" {
+  pace = Pace { speed: 100, minutes: 600, fuel: 5000 }
+  expect hundred_miles(deep_port([window(500, 700)], min_stay: 60))
+    == Passage { departs: 0, pace, arrives: 600, leaves: 660 }
+}
+
+test "it takes the first window that it can reach" {
+  expect hundred_miles(deep_port([window(700, 740), window(0, 299), window(380, 420)])).arrives
+    == 400
+}
+
+test "it sails flat out if the middle is too soon, or every window is" {
+  passage = hundred_miles(deep_port([window(0, each(299, 310))]))
+  expect passage.pace.speed == 200 and passage.arrives == 300
+}
+
+test "it waits outside if the lowest speed is too fast" {
+  passage = hundred_miles(deep_port([window(900, 1100)]))
+  expect passage.pace.speed == 80 and passage.waiting() == 250
+}
+
+test "it arrives and leaves on the tide" {
+  passage = hundred_miles(tidal_port([window(400, 800)], [window(300, 500), window(900, 950)], 60))
+  expect passage.arrives == 450 and passage.leaves == 900
+}
+
+test "each leg starts when the last stay ends" {
+  there = open_leg(1000, deep_port([window(500, 700)], min_stay: 60))
+  back = open_leg(1000, deep_port([window(1000, 1120)]))
+  passages = old_timetable(cruise([there, back]))
+  expect passages.map(passage => (passage.departs, passage.pace.speed)) == [(0, 100), (660, 150)]
 }
