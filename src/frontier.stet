@@ -1,0 +1,31 @@
+// A frontier lists the best ways to get to one point of the voyage. A way is left out if another
+// gets there no later for no more fuel, since the earlier ship can always wait. So along a frontier
+// the time rises and the fuel falls, and it has at most one way for each minute.
+
+// `previous` is a position in the last port's frontier, and `pace` is one in this leg's paces.
+pub data Way { time: Int, fuel: Int, previous: Size, pace: Size }
+
+// Adds a way that's no earlier than those already there, unless it saves nothing.
+pub fn add(edit frontier: List<Way>, way: Way) {
+  if frontier.last() is some(last) {
+    if last.time <= way.time and last.fuel <= way.fuel { return }
+    if way.time <= last.time and way.fuel <= last.fuel { _ = frontier.pop() }
+  }
+
+  frontier.push(way)
+}
+
+pub fn merge(left: [Way], right: [Way]) -> List<Way> {
+  var merged = List<Way>(), i = 0, j = 0
+  while i < left.size or j < right.size {
+    if j == right.size or (i < left.size and left[i].time <= right[j].time) {
+      add(edit merged, left[i])
+      i += 1
+    } else {
+      add(edit merged, right[j])
+      j += 1
+    }
+  }
+
+  merged
+}

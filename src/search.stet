@@ -1,0 +1,76 @@
+// Finds the timetable that burns the least fuel.
+//
+// It goes from port to port, keeping the frontier of the times at which the ship can leave and the
+// fuel that each takes. Then it traces the cheapest way back from the last port. It assumes nothing
+// about the estimator's curve, and a gap between windows costs it nothing, however long.
+import ./frontier { Way }
+import ./pricing { PricedLeg, PricedVoyage }
+import ./timetable { Passage }
+import ./voyage { Port, first_within }
+
+// No timetable gets past the port at the end of this leg.
+pub data Impossible { leg: Size }
+
+// The ways to get to the approach of the leg's port.
+fn sail(departures: [Way], priced: PricedLeg) -> List<Way> {
+  var landfalls = List<Way>()
+  for index, pace in priced.paces {
+    at_this_pace = List.filled_by(departures.size, previous => Way {
+      time: departures[previous].time + pace.minutes,
+      fuel: departures[previous].fuel + pace.fuel,
+      previous,
+      pace: index,
+    })
+
+    landfalls = frontier.merge(landfalls, at_this_pace)
+  }
+
+  landfalls
+}
+
+// The ways to leave the port again. Arriving or leaving later than she has to never helps.
+fn call_at(landfalls: [Way], to: Port) -> List<Way> {
+  allowed = to.allowed_windows()
+  var departures = List<Way>()
+  for landfall in landfalls {
+    arrives = first_within(allowed, landfall.time) else continue
+    leaves = first_within(to.departure_tides, arrives + to.min_stay) else continue
+    frontier.add(edit departures, Way { ..landfall, time: leaves })
+  }
+
+  departures
+}
+
+// The passage by which `way` follows from one of the departures.
+fn passage_of(departures: [Way], priced: PricedLeg, way: Way) -> Passage {
+  departs = departures[way.previous].time
+  pace = priced.paces[way.pace]
+  arrives = first_within(priced.leg.to.allowed_windows(), departs + pace.minutes)
+    else panic("a way only leaves a port that it could arrive at")
+  Passage { departs, pace, arrives, leaves: way.time }
+}
+
+// There's a frontier for the start, and one for each leg. `last` is a position in the last of them.
+fn trace_back(voyage: PricedVoyage, frontiers: [List<Way>], last: Size) -> List<Passage> {
+  var passages = List<Passage>(), position = last
+  for at in reverse 0..voyage.legs.size {
+    way = frontiers[at + 1][position]
+    passages.insert(0, passage_of(frontiers[at], voyage.legs[at], way))
+    position = way.previous
+  }
+
+  passages
+}
+
+pub fn cheapest_timetable(voyage: PricedVoyage) -> List<Passage> {
+  var frontiers: List<List<Way>> = [[Way { time: voyage.departs, fuel: 0, previous: 0, pace: 0 }]]
+  for at, priced in voyage.legs {
+    departures = call_at(sail(frontiers[at], priced), priced.leg.to)
+    if departures.is_empty() { fail Impossible { leg: at } }
+    frontiers.push(departures)
+  }
+
+  cheapest =
+    frontiers[voyage.legs.size].find_min_by(way => way.fuel) else panic("no frontier is empty")
+  trace_back(voyage, frontiers, cheapest)
+}
