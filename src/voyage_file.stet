@@ -1,0 +1,79 @@
+// Reads a voyage from JSON, in the units that people use. README.md describes the format.
+import json { Json }
+import time
+import ./voyage { DailyBurn, Distance, Leg, Minutes, Port, Ship, SlowZone, Speed, Time, Voyage }
+import ./voyage { Window, any_time }
+
+type Tenths = Decimal(1)
+type Thousandths = Decimal(3)
+
+type Knots = Tenths where 0.1 <= it <= 100
+type Miles = Tenths where 0.1 <= it <= 25_000
+type Tonnes = Thousandths where 0.001 <= it <= 10_000
+type Name = Text where not it.is_blank(), "can't be blank"
+
+type WholeMinute = Moment
+  where it.micros() % 60_000_000 == 0 and time.min_millis <= it.ms() <= time.max_millis,
+    "must be a whole minute"
+
+data VoyageEntry { ship: ShipEntry, from: Name, departs: WholeMinute, legs: LegEntries }
+type LegEntries = List<LegEntry> where not it.is_empty(), "can't be empty"
+
+data ShipEntry { min_knots: Knots, max_knots: Knots, tonnes_per_day_at_max: Tonnes }
+  where min_knots <= max_knots, "min_knots is above max_knots"
+
+data LegEntry {
+  to: Name,
+  miles: Miles,
+  slow_zones: List<ZoneEntry> = [],
+  windows: WindowEntries,
+  tides: WindowEntries?,
+  min_stay_minutes: Minutes,
+}
+  where slow_zones.sum(zone => zone.miles.units) <= miles.units,
+    "its slow zones are longer than the leg"
+
+data ZoneEntry { name: Name, miles: Miles, max_knots: Knots }
+
+type WindowEntries = List<WindowEntry> where not it.is_empty(), "can't be empty"
+
+data WindowEntry { opens: WholeMinute, closes: WholeMinute }
+  where opens <= closes, "closes before it opens"
+
+VoyageEntry is Json
+
+fn time_of(moment: WholeMinute) -> Time { Time(moment.seconds() / 60) }
+
+fn windows_of(entries: [WindowEntry]) -> List<Window> {
+  entries.map(entry => Window { opens: time_of(entry.opens), closes: time_of(entry.closes) })
+}
+
+fn leg_of(entry: LegEntry, is_last: Bool) -> Leg {
+  slow_zones = entry.slow_zones.map(zone => {
+    SlowZone { name: zone.name, distance: zone.miles.units, limit: zone.max_knots.units }
+  })
+
+  tides: List<Window> = if entry.tides is some(listed) { windows_of(listed) } else { [any_time] }
+  to = Port {
+    name: entry.to,
+    windows: windows_of(entry.windows),
+    arrival_tides: tides,
+    // The voyage ends in the last port, so she needs no tide to leave it.
+    departure_tides: if is_last { [any_time] } else { tides },
+    min_stay: entry.min_stay_minutes,
+  }
+
+  Leg { open_water: entry.miles.units - slow_zones.sum(zone => Int(zone.distance)), slow_zones, to }
+}
+
+pub fn parse(source: [u8]) -> Voyage {
+  entry = json.decode_strict<VoyageEntry>(source)
+  ship = Ship {
+    min_speed: entry.ship.min_knots.units,
+    max_speed: entry.ship.max_knots.units,
+    burn_at_max_speed: entry.ship.tonnes_per_day_at_max.units,
+  }
+
+  legs = List.filled_by(entry.legs.size, at => leg_of(entry.legs[at], at == entry.legs.size - 1))
+  Voyage { ship, from: entry.from, departs: time_of(entry.departs), legs }
+}

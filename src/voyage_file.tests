@@ -1,0 +1,83 @@
+import ./samples { liner, window }
+
+const sample = """
+  \{
+    "ship": \{"min_knots": 8, "max_knots": 20.0, "tonnes_per_day_at_max": 96},
+    "from": "Home",
+    "departs": "1970-01-01T01:00:00+01:00",
+    "legs": [
+      \{
+        "to": "Bar",
+        "miles": 100.5,
+        "slow_zones": [\{"name": "Sound", "miles": 10, "max_knots": 6.5}],
+        "windows": [\{"opens": "1970-01-01T08:00:00Z", "closes": "1970-01-01T12:00:00Z"}],
+        "tides": [\{"opens": "1970-01-01T09:00:00Z", "closes": "1970-01-01T11:00:00Z"}],
+        "min_stay_minutes": 30
+      },
+      \{
+        "to": "End",
+        "miles": 50,
+        "windows": [\{"opens": "1970-01-01T14:00:00Z", "closes": "1970-01-01T18:00:00Z"}],
+        "tides": [\{"opens": "1970-01-01T15:00:00Z", "closes": "1970-01-01T17:00:00Z"}],
+        "min_stay_minutes": 600
+      }
+    ]
+  }
+  """
+
+test "a voyage is read into whole units" {
+  read = parse(sample)
+  expect read.ship == liner and read.from == "Home" and read.departs == 0 and read.legs.size == 2
+  expect read.legs[0] == Leg {
+    open_water: 905,
+    slow_zones: [SlowZone { name: "Sound", distance: 100, limit: 65 }],
+    to: Port {
+      name: "Bar",
+      windows: [window(480, 720)],
+      arrival_tides: [window(540, 660)],
+      departure_tides: [window(540, 660)],
+      min_stay: 30,
+    },
+  }
+}
+
+test "the last port needs a tide only to arrive" {
+  last = parse(sample).legs[1].to
+  expect last.arrival_tides == [window(900, 1020)] and last.departure_tides == [any_time]
+}
+
+test "times reach both ends of the calendar" {
+  departs = "1970-01-01T01:00:00+01:00"
+  expect parse(sample.replace(departs, "0000-01-01T00:00:00Z")).departs == any_time.opens
+  expect parse(sample.replace(departs, "9999-12-31T23:59:00Z")).departs == any_time.closes
+}
+
+fn refusal(right: Str, wrong: Str) -> Text {
+  _ = parse(sample.replace(right, wrong)) catch e { return "{e}" }
+  "accepted"
+}
+
+test "a mistake is refused, with its place" {
+  expect refusal(`"min_knots": 8`, `"min_knots": 21`) == `"ship": min_knots is above max_knots`
+  expect refusal(`"min_knots": 8`, `"min_knots": 0`) == `"ship.min_knots": must be 0.1 to 100`
+  expect refusal("6.5", "6.55")
+    == `"legs[0].slow_zones[0].max_knots": must have at most 1 digits after the point`
+  expect refusal("100.5", "9.9") == `"legs[0]": its slow zones are longer than the leg`
+  expect refusal("100.5", "25000.1") == `"legs[0].miles": must be 0.1 to 25000`
+  expect refusal("T12:00:00Z", "T07:00:00Z") == `"legs[0].windows[0]": closes before it opens`
+  expect refusal("T12:00:00Z", "T12:00:30Z")
+    == `"legs[0].windows[0].closes": must be a whole minute`
+  expect refusal("T12:00:00Z", "T12:00:00")
+    == `"legs[0].windows[0].closes": must be a date and time, such as 2026-01-02T03:04:05Z`
+  expect refusal(": 30", ": -1") == `"legs[0].min_stay_minutes": must be 0 to 5259491999`
+  expect refusal(`"tides"`, `"tide"`)
+    == `"legs[0]": line 11: tide isn't allowed here. Did you mean tides?`
+  expect refusal(`"Bar"`, `" "`) == `"legs[0].to": can't be blank`
+}
+
+test "a damaged file is read or refused, and never panics" (position: u16, new_byte: u8?) {
+  var source = copy sample.bytes
+  at = Int(position) % source.size
+  if new_byte is some(byte) { source[at] = byte } else { source.truncate(at) }
+  _ = parse(source) catch _ { return }
+}
