@@ -1,5 +1,5 @@
 // Ships, ports and legs that the tests share.
-import ./voyage { Distance, Leg, Minutes, Port, Ship, Time, Voyage, Window, any_time }
+import ./voyage { Distance, Leg, Minutes, Port, Ship, SlowZone, Time, Voyage, Window, any_time }
 
 // She sails at 8 to 20 knots, and burns 96 tonnes a day, or 4 an hour, at 20.
 pub const liner = Ship { min_speed: 80, max_speed: 200, burn_at_max_speed: 96_000 }
@@ -20,3 +20,33 @@ pub fn open_leg(distance: Distance, take to: Port) -> Leg {
 
 // The liner's voyage, which departs at minute 0.
 pub fn cruise(legs: [Leg]) -> Voyage { Voyage { ship: liner, from: "Home", departs: 0, legs } }
+
+// Generated voyages are small enough to try every speed and every minute. Each window's place is
+// drawn relative to its leg, so that most voyages can be sailed, and many only just.
+pub type Small = Int where 0 <= it <= 15
+pub data Draft { miles: Small, zone: (Small, Small)?, stay: Small, windows: Spans, tides: Spans? }
+pub type Spans = [(Small, Small); 2]
+
+pub fn voyage_of(drafts: [Draft]) -> Voyage {
+  var legs = List<Leg>()
+  for at, draft in drafts {
+    windows = draft.windows.map(((start, size)) => window(at * 16 + start, at * 16 + start + size))
+    tides: List<Window> = match draft.tides {
+      some(spans) => [
+        window(at * 16 + spans[0].0, at * 16 + spans[0].0 + spans[0].1),
+        window(at * 16 + 12 + spans[1].0, at * 16 + 12 + spans[1].0 + spans[1].1),
+      ]
+      none => [any_time]
+    }
+
+    var leg = open_leg(draft.miles, tidal_port(windows, tides, draft.stay / 2))
+    if draft.zone is some((miles, limit)) {
+      leg.slow_zones.push(SlowZone { name: "Zone", distance: miles / 4, limit: 30 + limit * 5 })
+    }
+
+    legs.push(leg)
+  }
+
+  ship = Ship { min_speed: 40, max_speed: 100, burn_at_max_speed: 10_000_000 }
+  Voyage { ship, from: "Home", departs: 0, legs }
+}

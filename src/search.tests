@@ -1,7 +1,7 @@
 import ./pricing { price }
-import ./samples { cruise, deep_port, open_leg, tidal_port, window }
+import ./samples { Draft, cruise, deep_port, open_leg, tidal_port, voyage_of, window }
 import ./timetable { first_fault, totals }
-import ./voyage { Leg, Ship, SlowZone, Voyage, Window, any_time }
+import ./voyage { Leg, Window, any_time }
 
 fn plan(legs: [Leg]) -> List<Passage> { cheapest_timetable(price(cruise(legs))) }
 fn speeds(passages: [Passage]) -> List<Int> { passages.map(passage => Int(passage.pace.speed)) }
@@ -39,36 +39,6 @@ test "a window can be made with no minute to spare, but not a minute sooner" {
   first = open_leg(1000, deep_port([any_time], min_stay: 10))
   expect speeds(plan([first, open_leg(1000, deep_port([window(610, 610)]))])) == [200, 200]
   expect plan([first, open_leg(1000, deep_port([window(0, 609)]))]) fails Impossible { leg: 1 }
-}
-
-// The model's voyages are small enough to try every speed and every minute. Each window's place is
-// drawn relative to its leg, so that most voyages can be sailed, and many only just.
-type Small = Int where 0 <= it <= 15
-type Draft { miles: Small, zone: (Small, Small)?, stay: Small, windows: Spans, tides: Spans? }
-type Spans = [(Small, Small); 2]
-
-fn voyage_of(drafts: [Draft]) -> Voyage {
-  var legs = List<Leg>()
-  for at, draft in drafts {
-    windows = draft.windows.map(((start, size)) => window(at * 16 + start, at * 16 + start + size))
-    tides: List<Window> = match draft.tides {
-      some(spans) => [
-        window(at * 16 + spans[0].0, at * 16 + spans[0].0 + spans[0].1),
-        window(at * 16 + 12 + spans[1].0, at * 16 + 12 + spans[1].0 + spans[1].1),
-      ]
-      none => [any_time]
-    }
-
-    var leg = open_leg(draft.miles, tidal_port(windows, tides, draft.stay / 2))
-    if draft.zone is some((miles, limit)) {
-      leg.slow_zones.push(SlowZone { name: "Zone", distance: miles / 4, limit: 30 + limit * 5 })
-    }
-
-    legs.push(leg)
-  }
-
-  ship = Ship { min_speed: 40, max_speed: 100, burn_at_max_speed: 10_000_000 }
-  Voyage { ship, from: "Home", departs: 0, legs }
 }
 
 fn model_allows(windows: [Window], minute: Int) -> Bool {

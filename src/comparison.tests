@@ -1,0 +1,39 @@
+import ./samples { Draft, cruise, deep_port, open_leg, voyage_of, window }
+import ./shore { Shore }
+import ./timetable { totals }
+
+test "a steady speed saves fuel over aiming for each middle" {
+  short = open_leg(1000, deep_port([window(200, 600)]))
+  long = open_leg(2000, deep_port([window(1800, 1800)]))
+  comparison = compare(cruise([short, long]))
+  expect comparison.old_fault is none
+  expect totals(comparison.old_passages).fuel == 11_250 + 7396  // At 15 and 8.6 knots.
+  expect totals(comparison.new_passages).fuel == 5000 + 10_000  // At 10 knots.
+}
+
+test "the old module can dawdle into missing a window that the new timetable makes" {
+  first = open_leg(1000, deep_port([window(300, 900)]))
+  second = open_leg(1000, deep_port([window(600, 800)]))
+  comparison = compare(cruise([first, second]))
+  expect comparison.old_fault == Fault { leg: 1, breach: :missed_window }
+  expect comparison.new_passages.map(passage => passage.arrives) == [400, 800]
+}
+
+test "an old timetable with a made-up fuel figure isn't valid" {
+  asked = cruise([open_leg(1000, deep_port([window(500, 700)]))])
+  var passage = old_timetable(asked)[0]
+  passage.pace.fuel = 1
+  Shore.schedule.answer_next(passage)
+  expect compare(asked).old_fault == Fault { leg: 0, breach: :wrong_pace }
+}
+
+// Any other fault would mean that C and Stet disagree about a leg's minutes or a port's rules.
+test "the old timetable burns no less, unless it runs late" (drafts: [Draft; 3]) {
+  comparison = compare(voyage_of(drafts)) catch _ { return }
+  match comparison.old_fault {
+    none => expect totals(comparison.new_passages).fuel <= totals(comparison.old_passages).fuel
+    some(fault) => expect fault.leg > 0 or fault.breach is :no_tide
+  }
+
+  expect comparison.old_fault?.breach is none | some(:missed_window) | some(:no_tide)
+}
