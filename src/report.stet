@@ -1,0 +1,119 @@
+// The text that the ship is given.
+import printf
+import time
+import unicode
+import ./comparison { Comparison }
+import ./timetable { totals }
+import ./voyage { Leg, Speed, Time }
+
+type Tenths = Decimal(1)
+type Thousandths = Decimal(3)
+
+fn tenths(units: Int) -> Text { Tenths.units(units).text() }
+fn tonnes(kilograms: Int) -> Text { Thousandths.units(kilograms).text() }
+fn hours(minutes: Int) -> Text { "{minutes / 60}:{(minutes % 60).zero_pad(2)}" }
+
+fn date_and_time(minute: Time) -> Text {
+  moment = Moment.from_seconds(minute * 60)
+  clock = time.time_of_day(moment)
+  "{time.date(moment)} {clock.hour.zero_pad(2)}:{clock.minute.zero_pad(2)}"
+}
+
+// On a leg with no open water, the pace's own speed may be above every limit, so it's not shown.
+fn highest_speed(leg: Leg, speed: Speed) -> Speed {
+  if leg.open_water > 0 { return speed }
+  leg.slow_zones.map(zone => zone.speed(speed)).max() else panic("a leg has some distance")
+}
+
+fn passage_table(comparison: Comparison) -> Text {
+  var rows: List<List<Text>> = [
+    [
+      "To", "Departs", "Knots", "Sailing", "Waiting", "Arrives", "In port", "Fuel", "Old knots",
+      "Old fuel",
+    ],
+  ]
+
+  for at, passage in comparison.new_passages {
+    leg = comparison.voyage.legs[at].leg
+    old_pace = comparison.old_passages[at].pace
+    rows.push([
+      leg.to.name,
+      date_and_time(Time(passage.departs)),
+      tenths(highest_speed(leg, passage.pace.speed)),
+      hours(passage.pace.minutes),
+      hours(passage.waiting()),
+      date_and_time(Time(passage.arrives)),
+      hours(passage.stay()),
+      tonnes(passage.pace.fuel),
+      tenths(highest_speed(leg, old_pace.speed)),
+      tonnes(old_pace.fuel),
+    ])
+  }
+
+  unicode.format_table(rows, [
+    :left,
+    :left,
+    :right,
+    :right,
+    :right,
+    :left,
+    :right,
+    :right,
+    :right,
+    :right,
+  ])
+}
+
+fn slow_zone_table(comparison: Comparison) -> Text? {
+  var rows: List<List<Text>> = [["To", "Slow zone", "Miles", "Knots"]]
+  for at, passage in comparison.new_passages {
+    leg = comparison.voyage.legs[at].leg
+    for zone in leg.slow_zones {
+      speed = zone.speed(passage.pace.speed)
+      rows.push([leg.to.name, zone.name, tenths(zone.distance), tenths(speed)])
+    }
+  }
+
+  if rows.size == 1 { return none }
+  unicode.format_table(rows, [:left, :left, :right, :right])
+}
+
+fn time_summary(comparison: Comparison) -> Text {
+  last = comparison.new_passages.last() else panic("a voyage has a leg")
+  sums = totals(comparison.new_passages)
+  parts =
+    "{hours(sums.sailing)} sailing, {hours(sums.waiting)} waiting and {hours(sums.in_port)} in port"
+  length = last.leaves - comparison.voyage.departs
+  "The voyage takes {hours(length)}: {parts}. It ends at {date_and_time(Time(last.leaves))}.\n"
+}
+
+fn fuel_summary(comparison: Comparison) -> Text {
+  new_fuel = totals(comparison.new_passages).fuel
+  old_fuel = totals(comparison.old_passages).fuel
+  verdict = match comparison.old_fault {
+    some(fault) => {
+      name = printf.replace_control_chars(comparison.voyage.legs[fault.leg].leg.to.name)
+      "The old timetable isn't valid: leg {fault.leg + 1}, to {name}, {fault.breach.message}."
+    }
+    none if new_fuel == old_fuel => "The old timetable already burns as little as it can."
+    none => {
+      saved = old_fuel - new_fuel
+      "Saved: {tonnes(saved)} t ({(100.0 * F64(saved) / F64(old_fuel)).to_fixed(1)}%)"
+    }
+  }
+
+  "New fuel: {tonnes(new_fuel)} t\nOld fuel: {tonnes(old_fuel)} t\n{verdict}\n"
+}
+
+pub fn render(from: Str, comparison: Comparison) -> Text {
+  origin = printf.replace_control_chars(from)
+  var sections: List<Text> = [
+    "From {origin}. Times are UTC, durations are hours:minutes, and fuel is in tonnes.\n",
+    passage_table(comparison),
+  ]
+
+  if slow_zone_table(comparison) is some(zones) { sections.push(zones) }
+  sections.push(time_summary(comparison))
+  sections.push(fuel_summary(comparison))
+  sections.join("\n")
+}
