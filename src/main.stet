@@ -27,10 +27,7 @@ fn main() -> u8 {
     return complain(2, "{e}")
   }
 
-  comparison = compare(voyage) catch e {
-    return complain(1, "leg {e.leg + 1}, to {voyage.legs[e.leg].to.name}, can't be sailed")
-  }
-
+  comparison = compare(voyage) catch e { return complain(1, report.explain(voyage, e)) }
   io.write_stdout(report.render(voyage.from, comparison)) catch e {
     return complain(3, "the output is incomplete: {e}")
   }

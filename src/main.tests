@@ -24,10 +24,26 @@ test "the example is planned from a file or from standard input" with scenarios 
   })
 }
 
-test "a voyage that can't be sailed exits with 1" with scenarios {
+fn refusal(leg: Str, reason: Str) -> CommandResult {
+  CommandResult { exit_code: 1, stderr: "steady-speeds: leg {leg}, can't be sailed: {reason}\n" }
+}
+
+test "a voyage that can't be sailed exits with 1, and says why" with scenarios {
   with_tool(() => {
-    stderr = "steady-speeds: leg 2, to Lisbon, can't be sailed\n"
-    expect run_changed("245", "900") == CommandResult { exit_code: 1, stderr }
+    expect run_changed("245", "900") == refusal(
+      "2, to Lisbon",
+      "the ship can't get there before 2027-05-05 04:34 UTC, when no allowed window is left",
+    )
+
+    expect run_changed("05T22:00", "05T17:00")
+      == refusal("3, to Seville", "none of its windows is on a tide")
+    expect run_changed("1200", "1800") == refusal(
+      "3, to Seville",
+      "the stay can't end before 2027-05-06 21:30 UTC, when no tide is left",
+    )
+
+    expect run_changed("1200", "5000000000")
+      == refusal("3, to Seville", "the stay can't end before the year 10000, when no tide is left")
   })
 }
 

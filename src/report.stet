@@ -3,8 +3,9 @@ import printf
 import time
 import unicode
 import ./comparison { Comparison }
+import ./search { Impossible }
 import ./timetable { totals }
-import ./voyage { Leg, Speed, Time }
+import ./voyage { Leg, Speed, Time, Voyage }
 
 type Tenths = Decimal(1)
 type Thousandths = Decimal(3)
@@ -116,4 +117,20 @@ pub fn render(from: Str, comparison: Comparison) -> Text {
   sections.push(time_summary(comparison))
   sections.push(fuel_summary(comparison))
   sections.join("\n")
+}
+
+fn soonest_time(minute: Int) -> Text {
+  known = Time.of(minute) else return "the year 10000"
+  "{date_and_time(known)} UTC"
+}
+
+pub fn explain(voyage: Voyage, impossible: Impossible) -> Text {
+  reason = match impossible.obstacle {
+    :windows_miss_tides => "none of its windows is on a tide"
+    :too_late(landfall) =>
+      "the ship can't get there before {soonest_time(landfall)}, when no allowed window is left"
+    :no_tide(ready) => "the stay can't end before {soonest_time(ready)}, when no tide is left"
+  }
+
+  "leg {impossible.leg + 1}, to {voyage.legs[impossible.leg].to.name}, can't be sailed: {reason}"
 }

@@ -9,7 +9,10 @@ import ./timetable { Passage }
 import ./voyage { Port, first_within }
 
 // No timetable gets past the port at the end of this leg.
-pub data Impossible { leg: Size }
+pub data Impossible { leg: Size, obstacle: Obstacle }
+
+// A time here is the soonest that any timetable could manage.
+pub type Obstacle = windows_miss_tides | too_late(landfall: Int) | no_tide(ready: Int)
 
 // The ways to get to the approach of the leg's port.
 fn sail(departures: [Way], priced: PricedLeg) -> List<Way> {
@@ -41,6 +44,15 @@ fn call_at(landfalls: [Way], to: Port) -> List<Way> {
   departures
 }
 
+// Why none of the landfalls leads on from the port.
+fn find_obstacle(landfalls: [Way], to: Port) -> Obstacle {
+  allowed = to.allowed_windows()
+  if allowed.is_empty() { return :windows_miss_tides }
+  soonest = landfalls.map(way => way.time).min() else panic("a ship has at least one speed")
+  arrives = first_within(allowed, soonest) else return :too_late(soonest)
+  :no_tide(arrives + to.min_stay)
+}
+
 // The passage by which `way` follows from one of the departures.
 fn passage_of(departures: [Way], priced: PricedLeg, way: Way) -> Passage {
   departs = departures[way.previous].time
@@ -65,8 +77,12 @@ fn trace_back(voyage: PricedVoyage, frontiers: [List<Way>], last: Size) -> List<
 pub fn cheapest_timetable(voyage: PricedVoyage) -> List<Passage> {
   var frontiers: List<List<Way>> = [[Way { time: voyage.departs, fuel: 0, previous: 0, pace: 0 }]]
   for at, priced in voyage.legs {
-    departures = call_at(sail(frontiers[at], priced), priced.leg.to)
-    if departures.is_empty() { fail Impossible { leg: at } }
+    landfalls = sail(frontiers[at], priced)
+    departures = call_at(landfalls, priced.leg.to)
+    if departures.is_empty() {
+      fail Impossible { leg: at, obstacle: find_obstacle(landfalls, priced.leg.to) }
+    }
+
     frontiers.push(departures)
   }
 

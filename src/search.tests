@@ -38,7 +38,19 @@ test "windows thousands of years apart cost nothing" {
 test "a window can be made with no minute to spare, but not a minute sooner" {
   first = open_leg(1000, deep_port([any_time], min_stay: 10))
   expect speeds(plan([first, open_leg(1000, deep_port([window(610, 610)]))])) == [200, 200]
-  expect plan([first, open_leg(1000, deep_port([window(0, 609)]))]) fails Impossible { leg: 1 }
+  expect plan([first, open_leg(1000, deep_port([window(0, 609)]))]) fails Impossible {
+    leg: 1,
+    obstacle: :too_late(610),
+  }
+}
+
+test "a tide can keep her out of a port, or in it" {
+  expect plan([
+    open_leg(1000, tidal_port([window(400, 500)], [window(501, 600)])),
+  ]) fails Impossible { leg: 0, obstacle: :windows_miss_tides }
+  expect plan([
+    open_leg(1000, tidal_port([window(400, 500)], [window(450, 600)], min_stay: 151)),
+  ]) fails Impossible { leg: 0, obstacle: :no_tide(601) }
 }
 
 fn model_allows(windows: [Window], minute: Int) -> Bool {
