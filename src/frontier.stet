@@ -7,6 +7,8 @@ pub data Way { time: Int, fuel: Int, previous: Size, pace: Size }
 
 // Adds a way that's no earlier than those already there, unless it saves nothing.
 pub fn add(edit frontier: List<Way>, way: Way) {
+  claim every kept in frontier { kept == way or (old frontier).has(kept) }
+
   if frontier.last() is some(last) {
     if last.time <= way.time and last.fuel <= way.fuel { return }
     if way.time <= last.time and way.fuel <= last.fuel { _ = frontier.pop() }
@@ -16,6 +18,8 @@ pub fn add(edit frontier: List<Way>, way: Way) {
 }
 
 pub fn merge(left: [Way], right: [Way]) -> List<Way> {
+  claim every way in result { left.has(way) or right.has(way) }
+
   var merged = List<Way>(), i = 0, j = 0
   while i < left.size or j < right.size {
     if j == right.size or (i < left.size and left[i].time <= right[j].time) {

@@ -5,8 +5,8 @@
 // about the estimator's curve, and a gap between windows costs it nothing, however long.
 import ./frontier { Way }
 import ./pricing { PricedLeg, PricedVoyage }
-import ./timetable { Passage }
-import ./voyage { Port, first_within }
+import ./timetable { Passage, can_sail, fuel_of, is_valid, keeps_rules }
+import ./voyage { Port, first_within, is_in }
 
 // No timetable gets past the port at the end of this leg.
 pub data Impossible { leg: Size, obstacle: Obstacle }
@@ -14,8 +14,49 @@ pub data Impossible { leg: Size, obstacle: Obstacle }
 // A time here is the soonest that any timetable could manage.
 pub type Obstacle = windows_miss_tides | too_late(landfall: Int) | no_tide(ready: Int)
 
+// The way's positions are in range, and its fuel is the earlier way's plus this leg's.
+spec fn follows(departures: [Way], priced: PricedLeg, way: Way) -> Bool {
+  way.previous < departures.size
+    and way.pace < priced.paces.size
+    and way.fuel == departures[way.previous].fuel + priced.paces[way.pace].fuel
+}
+
+spec fn is_landfall(departures: [Way], priced: PricedLeg, way: Way) -> Bool {
+  follows(departures, priced, way)
+    and way.time == departures[way.previous].time + priced.paces[way.pace].minutes
+}
+
+// A ship that's off the port by `landfall` could make her call, and leave at `leaves`.
+spec fn can_call(to: Port, landfall: Int, leaves: Int) -> Bool {
+  is_in(to.departure_tides, leaves) and any arrives: Int {
+    landfall <= arrives <= leaves - to.min_stay
+      and is_in(to.windows, arrives)
+      and is_in(to.arrival_tides, arrives)
+  }
+}
+
+spec fn is_departure(departures: [Way], priced: PricedLeg, way: Way) -> Bool {
+  follows(departures, priced, way)
+    and can_call(
+      priced.leg.to,
+      departures[way.previous].time + priced.paces[way.pace].minutes,
+      way.time,
+    )
+}
+
+// The frontiers start with the voyage, and each way in one can be sailed from the one before.
+spec fn are_sound(voyage: PricedVoyage, frontiers: [List<Way>]) -> Bool {
+  1 <= frontiers.size <= voyage.legs.size + 1
+    and (every way in frontiers[0] { way.time == voyage.departs and way.fuel == 0 })
+    and every at in 0..frontiers.size - 1 {
+      every way in frontiers[at + 1] { is_departure(frontiers[at], voyage.legs[at], way) }
+    }
+}
+
 // The ways to get to the approach of the leg's port.
 fn sail(departures: [Way], priced: PricedLeg) -> List<Way> {
+  claim every way in result { is_landfall(departures, priced, way) }
+
   var landfalls = List<Way>()
   for index, pace in priced.paces {
     at_this_pace = List.filled_by(departures.size, previous => Way {
@@ -33,6 +74,12 @@ fn sail(departures: [Way], priced: PricedLeg) -> List<Way> {
 
 // The ways to leave the port again. Arriving or leaving later than she has to never helps.
 fn call_at(landfalls: [Way], to: Port) -> List<Way> {
+  claim every way in result {
+    any landfall in landfalls {
+      way == Way { ..landfall, time: way.time } and can_call(to, landfall.time, way.time)
+    }
+  }
+
   allowed = to.allowed_windows()
   var departures = List<Way>()
   for landfall in landfalls {
@@ -55,6 +102,11 @@ fn find_obstacle(landfalls: [Way], to: Port) -> Obstacle {
 
 // The passage by which `way` follows from one of the departures.
 fn passage_of(departures: [Way], priced: PricedLeg, way: Way) -> Passage {
+  proved require is_departure(departures, priced, way)
+  claim keeps_rules(priced, result)
+  claim result.departs == departures[way.previous].time and result.leaves == way.time
+  claim result.pace == priced.paces[way.pace]
+
   departs = departures[way.previous].time
   pace = priced.paces[way.pace]
   arrives = first_within(priced.leg.to.allowed_windows(), departs + pace.minutes)
@@ -64,8 +116,18 @@ fn passage_of(departures: [Way], priced: PricedLeg, way: Way) -> Passage {
 
 // There's a frontier for the start, and one for each leg. `last` is a position in the last of them.
 fn trace_back(voyage: PricedVoyage, frontiers: [List<Way>], last: Size) -> List<Passage> {
+  proved require frontiers.size == voyage.legs.size + 1 and are_sound(voyage, frontiers)
+  proved require last < frontiers[voyage.legs.size].size
+  claim is_valid(voyage, result)
+  claim fuel_of(result) == frontiers[voyage.legs.size][last].fuel
+
   var passages = List<Passage>(), position = last
   for at in reverse 0..voyage.legs.size {
+    invariant position < frontiers[at].size
+    invariant can_sail(voyage.legs[at..], frontiers[at][position].time, passages)
+    invariant frontiers[at][position].fuel + fuel_of(passages)
+      == frontiers[voyage.legs.size][last].fuel
+
     way = frontiers[at + 1][position]
     passages.insert(0, passage_of(frontiers[at], voyage.legs[at], way))
     position = way.previous
@@ -75,8 +137,12 @@ fn trace_back(voyage: PricedVoyage, frontiers: [List<Way>], last: Size) -> List<
 }
 
 pub fn cheapest_timetable(voyage: PricedVoyage) -> List<Passage> {
+  claim if succeeds { is_valid(voyage, result) }
+
   var frontiers: List<List<Way>> = [[Way { time: voyage.departs, fuel: 0, previous: 0, pace: 0 }]]
   for at, priced in voyage.legs {
+    invariant frontiers.size == at + 1 and are_sound(voyage, frontiers)
+
     landfalls = sail(frontiers[at], priced)
     departures = call_at(landfalls, priced.leg.to)
     if departures.is_empty() {

@@ -1,6 +1,6 @@
 // A timetable has a passage for each leg. This module says what makes one valid.
 import ./pricing { Pace, PricedLeg, PricedVoyage }
-import ./voyage { Window, is_within }
+import ./voyage { is_in, is_within }
 
 // One leg and the stay that follows it. The ship sails as soon as she departs, waits outside the
 // port until she arrives, and is in port until she leaves. These are Ints and not Times, since a
@@ -9,10 +9,6 @@ pub data Passage { departs: Int, pace: Pace, arrives: Int, leaves: Int }
 
 pub fn Passage.waiting(self) -> Int { @arrives - @departs - @pace.minutes }
 pub fn Passage.stay(self) -> Int { @leaves - @arrives }
-
-pub spec fn is_in(windows: [Window], time: Int) -> Bool {
-  any window in windows { window.opens <= time <= window.closes }
-}
 
 pub spec fn keeps_rules(priced: PricedLeg, passage: Passage) -> Bool {
   priced.paces.has(passage.pace)
@@ -23,12 +19,19 @@ pub spec fn keeps_rules(priced: PricedLeg, passage: Passage) -> Bool {
     and is_in(priced.leg.to.departure_tides, passage.leaves)
 }
 
-pub spec fn is_valid(voyage: PricedVoyage, passages: [Passage]) -> Bool {
-  passages.size == voyage.legs.size and every at, passage in passages {
-    keeps_rules(voyage.legs[at], passage)
-      and passage.departs == if at == 0 { voyage.departs } else { passages[at - 1].leaves }
+// Each leg has a passage that keeps the rules, and starts when the last one ends.
+pub spec fn can_sail(legs: [PricedLeg], departs: Int, passages: [Passage]) -> Bool {
+  passages.size == legs.size and every at, passage in passages {
+    keeps_rules(legs[at], passage)
+      and passage.departs == if at == 0 { departs } else { passages[at - 1].leaves }
   }
 }
+
+pub spec fn is_valid(voyage: PricedVoyage, passages: [Passage]) -> Bool {
+  can_sail(voyage.legs, voyage.departs, passages)
+}
+
+pub spec fn fuel_of(passages: [Passage]) -> Int { passages.sum(passage => Int(passage.pace.fuel)) }
 
 pub table Breach | message: Str {
   missed_window  | "misses every allowed window"

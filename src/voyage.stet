@@ -53,12 +53,23 @@ pub fn Leg.sailing_minutes(self, speed: Speed) -> Int {
   minutes_to_cover(@open_water, speed) + in_zones
 }
 
+pub spec fn is_in(windows: [Window], time: Int) -> Bool {
+  any window in windows { window.opens <= time <= window.closes }
+}
+
 pub fn is_within(windows: [Window], time: Int) -> Bool {
+  claim result == is_in(windows, time)
+
   windows.any(window => window.opens <= time <= window.closes)
 }
 
 // The first minute from `time` on that's inside one of the windows.
 pub fn first_within(windows: [Window], time: Int) -> Time? {
+  claim if result is some(first) { time <= first and is_in(windows, first) }
+  claim every window in windows {
+    if window.closes >= time { result is some(first) and first <= max(window.opens, time) }
+  }
+
   var first: Time? = none
   for window in windows {
     if window.closes < time { continue }
@@ -72,6 +83,10 @@ pub fn first_within(windows: [Window], time: Int) -> Time? {
 
 // When the ship may arrive: the times that are both in an arrival window and on a tide.
 pub fn Port.allowed_windows(self) -> List<Window> {
+  claim every time: Int {
+    is_in(result, time) == (is_in(@windows, time) and is_in(@arrival_tides, time))
+  }
+
   var allowed = List<Window>()
   for window in @windows {
     for tide in @arrival_tides {
