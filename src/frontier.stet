@@ -5,9 +5,16 @@
 // `previous` is a position in the last port's frontier, and `pace` is one in this leg's paces.
 pub data Way { time: Int, fuel: Int, previous: Size, pace: Size }
 
+// Some way gets there no later than `time`, for no more than `fuel`.
+pub spec fn covers(frontier: [Way], time: Int, fuel: Int) -> Bool {
+  any way in frontier { way.time <= time and way.fuel <= fuel }
+}
+
 // Adds a way that's no earlier than those already there, unless it saves nothing.
 pub fn add(edit frontier: List<Way>, way: Way) {
   claim every kept in frontier { kept == way or (old frontier).has(kept) }
+  claim covers(frontier, way.time, way.fuel)
+  claim every earlier in old frontier { covers(frontier, earlier.time, earlier.fuel) }
 
   if frontier.last() is some(last) {
     if last.time <= way.time and last.fuel <= way.fuel { return }
@@ -19,9 +26,14 @@ pub fn add(edit frontier: List<Way>, way: Way) {
 
 pub fn merge(left: [Way], right: [Way]) -> List<Way> {
   claim every way in result { left.has(way) or right.has(way) }
+  claim every way in left { covers(result, way.time, way.fuel) }
+  claim every way in right { covers(result, way.time, way.fuel) }
 
   var merged = List<Way>(), i = 0, j = 0
   while i < left.size or j < right.size {
+    invariant every k in 0..i { covers(merged, left[k].time, left[k].fuel) }
+    invariant every k in 0..j { covers(merged, right[k].time, right[k].fuel) }
+
     if j == right.size or (i < left.size and left[i].time <= right[j].time) {
       add(edit merged, left[i])
       i += 1

@@ -3,7 +3,7 @@
 // It goes from port to port, keeping the frontier of the times at which the ship can leave and the
 // fuel that each takes. Then it traces the cheapest way back from the last port. It assumes nothing
 // about the estimator's curve, and a gap between windows costs it nothing, however long.
-import ./frontier { Way }
+import ./frontier { Way, covers }
 import ./pricing { PricedLeg, PricedVoyage }
 import ./timetable { Passage, can_sail, fuel_of, is_valid, keeps_rules }
 import ./voyage { Port, first_within, is_in }
@@ -53,9 +53,46 @@ spec fn are_sound(voyage: PricedVoyage, frontiers: [List<Way>]) -> Bool {
     }
 }
 
+// Whatever passage follows one of the departures, some way in `next` does at least as well.
+spec fn misses_nothing(departures: [Way], priced: PricedLeg, next: [Way]) -> Bool {
+  every way in departures {
+    every passage: Passage {
+      if way.time <= passage.departs and keeps_rules(priced, passage) {
+        covers(next, passage.leaves, way.fuel + passage.pace.fuel)
+      }
+    }
+  }
+}
+
+// The frontiers start with the voyage, and none leaves out a way that's worth keeping.
+spec fn are_complete(voyage: PricedVoyage, frontiers: [List<Way>]) -> Bool {
+  1 <= frontiers.size <= voyage.legs.size + 1
+    and covers(frontiers[0], voyage.departs, 0)
+    and every at in 0..frontiers.size - 1 {
+      misses_nothing(frontiers[at], voyage.legs[at], frontiers[at + 1])
+    }
+}
+
+// At each port, the frontier does at least as well as any valid timetable has so far.
+proof fn keeps_up(voyage: PricedVoyage, frontiers: [List<Way>], rival: [Passage], at: Int) {
+  require are_complete(voyage, frontiers), is_valid(voyage, rival), 0 <= at < frontiers.size
+  claim covers(
+    frontiers[at],
+    if at == 0 { voyage.departs } else { rival[at - 1].leaves },
+    fuel_of(rival[..at]),
+  )
+
+  if at > 0 { keeps_up(voyage, frontiers, rival, at - 1) }
+}
+
 // The ways to get to the approach of the leg's port.
 fn sail(departures: [Way], priced: PricedLeg) -> List<Way> {
   claim every way in result { is_landfall(departures, priced, way) }
+  claim every way in departures {
+    every pace in priced.paces {
+      covers(result, way.time + pace.minutes, way.fuel + pace.fuel)
+    }
+  }
 
   var landfalls = List<Way>()
   for index, pace in priced.paces {
@@ -77,6 +114,12 @@ fn call_at(landfalls: [Way], to: Port) -> List<Way> {
   claim every way in result {
     any landfall in landfalls {
       way == Way { ..landfall, time: way.time } and can_call(to, landfall.time, way.time)
+    }
+  }
+
+  claim every landfall in landfalls {
+    every leaves: Int {
+      if can_call(to, landfall.time, leaves) { covers(result, leaves, landfall.fuel) }
     }
   }
 
@@ -139,13 +182,24 @@ fn trace_back(voyage: PricedVoyage, frontiers: [List<Way>], last: Size) -> List<
 pub fn cheapest_timetable(voyage: PricedVoyage) -> List<Passage> {
   claim if succeeds { is_valid(voyage, result) }
 
+  // If there's any valid timetable, it finds one that burns no more.
+  claim every rival: List<Passage> {
+    if is_valid(voyage, rival) { succeeds and fuel_of(result) <= fuel_of(rival) }
+  }
+
   var frontiers: List<List<Way>> = [[Way { time: voyage.departs, fuel: 0, previous: 0, pace: 0 }]]
   for at, priced in voyage.legs {
     invariant frontiers.size == at + 1 and are_sound(voyage, frontiers)
+    invariant are_complete(voyage, frontiers)
 
     landfalls = sail(frontiers[at], priced)
     departures = call_at(landfalls, priced.leg.to)
+    prove misses_nothing(frontiers[at], priced, departures)
     if departures.is_empty() {
+      prove every rival: List<Passage> { not is_valid(voyage, rival) } by {
+        if is_valid(voyage, rival) { keeps_up(voyage, frontiers, rival, at) }
+      }
+
       fail Impossible { leg: at, obstacle: find_obstacle(landfalls, priced.leg.to) }
     }
 
@@ -154,5 +208,11 @@ pub fn cheapest_timetable(voyage: PricedVoyage) -> List<Passage> {
 
   cheapest =
     frontiers[voyage.legs.size].find_min_by(way => way.fuel) else panic("no frontier is empty")
+  prove every rival: List<Passage> {
+    if is_valid(voyage, rival) { frontiers[voyage.legs.size][cheapest].fuel <= fuel_of(rival) }
+  } by {
+    if is_valid(voyage, rival) { keeps_up(voyage, frontiers, rival, voyage.legs.size) }
+  }
+
   trace_back(voyage, frontiers, cheapest)
 }
