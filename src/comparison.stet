@@ -2,7 +2,7 @@
 import ./pricing { PricedVoyage, price }
 import ./search { cheapest_timetable }
 import ./shore { old_timetable }
-import ./timetable { Fault, Passage, first_fault }
+import ./timetable { Fault, Passage, Totals, first_fault, fuel_of, is_valid, totals }
 import ./voyage { Voyage }
 
 pub type Comparison {
@@ -10,12 +10,61 @@ pub type Comparison {
   pub readonly new_passages: List<Passage>,
   pub readonly old_passages: List<Passage>,
   pub readonly old_fault: Fault?,  // The first rule that the old timetable breaks.
+  pub readonly new_totals: Totals,
+  pub readonly old_fuel: Int,
 }
+  claim is_valid(@voyage, @new_passages)
+  claim (@old_fault is none) == is_valid(@voyage, @old_passages)
+  claim @new_totals.fuel == fuel_of(@new_passages) and @old_fuel == fuel_of(@old_passages)
+
+  // The new timetable never burns more than a valid old one.
+  claim if @old_fault is none { @new_totals.fuel <= @old_fuel }
+
+  // Sailing, waiting and port minutes add up exactly to the voyage.
+  claim if @new_passages.last() is some(last) {
+    @new_totals.sailing + @new_totals.waiting + @new_totals.in_port == last.leaves - @voyage.departs
+  }
 
 pub fn compare(asked: Voyage) -> Comparison {
+  // These say what must never happen to the ship, straight from the voyage that was asked for, and
+  // without `is_valid`.
+  claim if succeeds { result.new_passages.size == asked.legs.size }
+
+  // She's never turned away, and never aground.
+  claim if succeeds {
+    every at, passage in result.new_passages {
+      to = asked.legs[at].to
+      to.windows.any(window => window.opens <= passage.arrives <= window.closes)
+        and to.arrival_tides.any(tide => tide.opens <= passage.arrives <= tide.closes)
+        and to.departure_tides.any(tide => tide.opens <= passage.leaves <= tide.closes)
+    }
+  }
+
+  // She never starts a leg before the voyage does, or before the last port's stay is over.
+  claim if succeeds {
+    every at, passage in result.new_passages {
+      passage.departs
+        >= if at == 0 {
+          Int(asked.departs)
+        } else {
+          result.new_passages[at - 1].arrives + asked.legs[at - 1].to.min_stay
+        }
+    }
+  }
+
+  // She's never given a speed that she can't hold, or less time than the leg takes at that speed.
+  claim if succeeds {
+    every at, passage in result.new_passages {
+      asked.ship.min_speed <= passage.pace.speed <= asked.ship.max_speed
+        and passage.arrives - passage.departs >= asked.legs[at].sailing_minutes(passage.pace.speed)
+    }
+  }
+
   voyage = price(asked)
   new_passages = cheapest_timetable(voyage)
   old_passages = old_timetable(asked)
   old_fault = first_fault(voyage, old_passages)
-  Comparison { voyage, new_passages, old_passages, old_fault }
+  new_totals = totals(new_passages)
+  old_fuel = totals(old_passages).fuel
+  Comparison { voyage, new_passages, old_passages, old_fault, new_totals, old_fuel }
 }

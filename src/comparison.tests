@@ -1,14 +1,13 @@
 import ./samples { Draft, cruise, deep_port, open_leg, voyage_of, window }
 import ./shore { Shore }
-import ./timetable { totals }
 
 test "a steady speed saves fuel over aiming for each middle" {
   short = open_leg(1000, deep_port([window(200, 600)]))
   long = open_leg(2000, deep_port([window(1800, 1800)]))
   comparison = compare(cruise([short, long]))
   expect comparison.old_fault is none
-  expect totals(comparison.old_passages).fuel == 11_250 + 7396  // At 15 and 8.6 knots.
-  expect totals(comparison.new_passages).fuel == 5000 + 10_000  // At 10 knots.
+  expect comparison.old_fuel == 11_250 + 7396         // At 15 and 8.6 knots.
+  expect comparison.new_totals.fuel == 5000 + 10_000  // At 10 knots.
 }
 
 test "the old module can dawdle into missing a window that the new timetable makes" {
@@ -31,7 +30,7 @@ test "an old timetable with a made-up fuel figure isn't valid" {
 test "the old timetable burns no less, unless it runs late" (drafts: [Draft; 3]) {
   comparison = compare(voyage_of(drafts)) catch _ { return }
   match comparison.old_fault {
-    none => expect totals(comparison.new_passages).fuel <= totals(comparison.old_passages).fuel
+    none => expect comparison.new_totals.fuel <= comparison.old_fuel
     some(fault) => expect fault.leg > 0 or fault.breach is :no_tide
   }
 

@@ -4,7 +4,6 @@ import time
 import unicode
 import ./comparison { Comparison }
 import ./search { Impossible }
-import ./timetable { totals }
 import ./voyage { Leg, Speed, Time, Voyage }
 
 type Tenths = Decimal(1)
@@ -81,7 +80,7 @@ fn slow_zone_table(comparison: Comparison) -> Text? {
 
 fn time_summary(comparison: Comparison) -> Text {
   last = comparison.new_passages.last() else panic("a voyage has a leg")
-  sums = totals(comparison.new_passages)
+  sums = comparison.new_totals
   parts =
     "{hours(sums.sailing)} sailing, {hours(sums.waiting)} waiting and {hours(sums.in_port)} in port"
   length = last.leaves - comparison.voyage.departs
@@ -89,8 +88,8 @@ fn time_summary(comparison: Comparison) -> Text {
 }
 
 fn fuel_summary(comparison: Comparison) -> Text {
-  new_fuel = totals(comparison.new_passages).fuel
-  old_fuel = totals(comparison.old_passages).fuel
+  new_fuel = comparison.new_totals.fuel
+  old_fuel = comparison.old_fuel
   verdict = match comparison.old_fault {
     some(fault) => {
       name = printf.replace_control_chars(comparison.voyage.legs[fault.leg].leg.to.name)

@@ -73,7 +73,31 @@ pub fn first_fault(voyage: PricedVoyage, passages: [Passage]) -> Fault? {
 
 pub data Totals { sailing: Int, waiting: Int, in_port: Int, fuel: Int }
 
+spec fn are_unbroken(passages: [Passage]) -> Bool {
+  every at in 1..passages.size { passages[at].departs == passages[at - 1].leaves }
+}
+
+proof fn minutes_add_up(passages: [Passage]) {
+  require passages.size > 0, are_unbroken(passages)
+  claim passages.sum(passage => passage.pace.minutes)
+      + passages.sum(passage => passage.arrives - passage.departs - passage.pace.minutes)
+      + passages.sum(passage => passage.leaves - passage.arrives)
+    == passages[passages.size - 1].leaves - passages[0].departs
+
+  if passages.size > 1 { minutes_add_up(passages[..passages.size - 1]) }
+}
+
 pub fn totals(passages: [Passage]) -> Totals {
+  claim result.fuel == fuel_of(passages)
+
+  // If each passage starts when the last one ends, every minute is counted once.
+  claim if passages.size > 0 and are_unbroken(passages) {
+    result.sailing + result.waiting + result.in_port
+      == passages[passages.size - 1].leaves - passages[0].departs
+  } by {
+    if passages.size > 0 and are_unbroken(passages) { minutes_add_up(passages) }
+  }
+
   Totals {
     sailing: passages.sum(passage => passage.pace.minutes),
     waiting: passages.sum(passage => passage.waiting()),

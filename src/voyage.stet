@@ -39,7 +39,11 @@ pub data Leg { open_water: Distance, slow_zones: List<SlowZone>, to: Port }
 pub data Voyage { ship: Ship, from: Text, departs: Time, legs: List<Leg> }
 
 // A zone's limit holds even if it's below the ship's lowest speed at sea.
-pub fn SlowZone.speed(self, leg_speed: Speed) -> Speed { min(leg_speed, @limit) }
+pub fn SlowZone.speed(self, leg_speed: Speed) -> Speed {
+  claim result <= @limit and result <= leg_speed
+
+  min(leg_speed, @limit)
+}
 
 fn minutes_to_cover(distance: Distance, speed: Speed) -> Minutes {
   // It's long enough to cover the distance, and a minute less wouldn't be.
@@ -49,6 +53,14 @@ fn minutes_to_cover(distance: Distance, speed: Speed) -> Minutes {
 }
 
 pub fn Leg.sailing_minutes(self, speed: Speed) -> Int {
+  // The open water and each zone get the minutes that they take, rounded up.
+  claim result
+    == (@open_water * 60).ceil_div(speed)
+      + @slow_zones.sum(zone => (zone.distance * 60).ceil_div(min(speed, zone.limit)))
+
+  // No zone's limit has to be broken to keep to that time.
+  claim every zone in @slow_zones { result * zone.limit >= zone.distance * 60 }
+
   in_zones = @slow_zones.sum(zone => Int(minutes_to_cover(zone.distance, zone.speed(speed))))
   minutes_to_cover(@open_water, speed) + in_zones
 }
