@@ -1,0 +1,13 @@
+#!/bin/sh
+# Runs the built program, $PROGRAM, on the example in README.md.
+set -eu
+examples=$(dirname "$0")/../examples
+
+"$PROGRAM" "$examples/iberia.json" > out
+diff "$examples/iberia.txt" out
+
+code=0
+sed 's/"miles": 245/"miles": 900/' "$examples/iberia.json" | "$PROGRAM" > out 2> err || code=$?
+test "$code" = 1
+test ! -s out
+grep -q "leg 2, to Lisbon, can't be sailed" err
