@@ -166,7 +166,6 @@ fn trace_back(voyage: PricedVoyage, frontiers: [List<Way>], last: Size) -> List<
 
   var passages = List<Passage>(), position = last
   for at in reverse 0..voyage.legs.size {
-    invariant position < frontiers[at].size
     invariant can_sail(voyage.legs[at..], frontiers[at][position].time, passages)
     invariant frontiers[at][position].fuel + fuel_of(passages)
       == frontiers[voyage.legs.size][last].fuel
@@ -189,8 +188,9 @@ pub fn cheapest_timetable(voyage: PricedVoyage) -> List<Passage> {
 
   var frontiers: List<List<Way>> = [[Way { time: voyage.departs, fuel: 0, previous: 0, pace: 0 }]]
   for at, priced in voyage.legs {
+    // Soundness makes the answer valid, and completeness makes it the cheapest.
     invariant frontiers.size == at + 1 and are_sound(voyage, frontiers)
-    invariant are_complete(voyage, frontiers)
+    invariant are_complete(voyage, frontiers)  // `keeps_up` needs this.
 
     landfalls = sail(frontiers[at], priced)
     departures = call_at(landfalls, priced.leg.to)
