@@ -16,3 +16,19 @@
 5. We can sail what we're given: every leg has the time that its miles take, without going faster
    than the ship or a slow zone allows.
 6. A voyage that can be sailed is never refused.
+
+## Other rules
+- A leg has one speed, in tenths of a knot. In a slow zone the ship sails at that or at the limit,
+  whichever is lower, even if the limit is below `min_knots`.
+- A leg that's all slow zone is shown at the highest speed that's really sailed on it.
+- The open water and each slow zone are each rounded up to a whole minute, and to the nearest
+  kilogram of fuel.
+- A day's burn goes with the cube of the speed.
+- Both ends of a window or a tide are inside it. They may be listed in any order, and may overlap.
+- A ship that's early waits outside the port. One that's held by the tide is counted as in port.
+- The voyage ends when the last port's minimum stay does. She needs no tide to leave that port.
+- Of the timetables that burn the least, one that ends soonest is chosen.
+- The old module is given the windows already cut down to the tides. It aims for the middle of the
+  first that it can reach, at the lowest speed that gets there. If the middle is too soon, or no
+  window is left, it sails flat out.
+- A voyage has to end by the year 9999.

@@ -1,3 +1,85 @@
 # Steady Speeds Between Ports
-Spreads a cruise's spare time across its sea legs to save fuel. SPEC.md has the brief, and NOTES.md
-the rules.
+Spreads a cruise's spare time across its sea legs to save fuel. The shore office's old C module
+schedules each leg on its own, aiming for the middle of its arrival window. This command keeps that
+module's fuel estimator, and chooses the speeds and arrival times for the whole voyage, allowing for
+slow zones, tides and minimum stays. It prints the timetable, with both fuel totals.
+
+## Running it
+Building needs a C compiler. Keep the folder main.foreign beside the program.
+
+    stet build
+    tmp/main examples/iberia.json
+
+```text
+From Southampton. Times are UTC, durations are hours:minutes, and fuel is in tonnes.
+
+To       Departs           Knots  Sailing  Waiting  Arrives           In port     Fuel  Old knots  Old fuel
+Vigo     2027-05-01 16:00   15.9    42:00     0:00  2027-05-03 10:00     8:00  109.259       17.5   131.869
+Lisbon   2027-05-03 18:00   14.4    17:23     0:00  2027-05-04 11:23     9:00   32.938       12.8    26.193
+Seville  2027-05-04 20:23   14.2    22:02     0:00  2027-05-05 18:25    21:55   34.376       14.3    34.826
+Funchal  2027-05-06 16:20   15.8    41:33     0:00  2027-05-08 09:53     0:00   97.576       16.7   108.706
+
+To       Slow zone         Miles  Knots
+Vigo     The Solent         24.0   12.0
+Lisbon   The Tagus          12.0   10.0
+Seville  The Guadalquivir   48.0    9.0
+Funchal  The Guadalquivir   48.0    9.0
+
+The voyage takes 161:53: 122:58 sailing, 0:00 waiting and 38:55 in port. It ends at 2027-05-08 09:53.
+
+New fuel: 274.149 t
+Old fuel: 301.594 t
+Saved: 27.445 t (9.1%)
+```
+With no file, or with `-`, it reads standard input. It exits with 1 if no timetable can keep the
+rules, and says which leg and why. It exits with 2 for a mistake in the command line or the file,
+and with 3 if the output was lost.
+
+The old timetable may not be valid: dawdling to the middle of one window can miss the next. Then its
+total is still shown, with the first rule that it breaks, and it may be lower than the new one.
+
+## The voyage file
+It's JSON, as in [examples/iberia.json](examples/iberia.json). An unknown field is refused.
+
+| Field | What it holds |
+|-|-|
+| `ship` | `min_knots` and `max_knots` at sea, and `tonnes_per_day_at_max`, her burn at `max_knots` |
+| `from`, `departs` | The first port, and when she leaves it |
+| `legs` | One or more, in order, each with the fields below |
+| `to` | The port at the leg's end |
+| `miles` | The whole leg, including its slow zones |
+| `slow_zones` | Optional. Each has a `name`, its `miles` and its `max_knots` |
+| `windows` | When the port can take her. Each has `opens` and `closes` |
+| `tides` | Optional, in the same form. She enters and leaves only in these, so list enough to leave on |
+| `min_stay_minutes` | The shortest stay in that port |
+
+Times are whole minutes with an offset, such as `2027-05-01T17:00:00+01:00`. Knots (0.1 to 100) and
+nautical miles (0.1 to 25,000) have up to one decimal place, and tonnes (0.001 to 10,000) up to three.
+
+A cruise of 100 legs with windows a day wide takes under a second. Wider windows cost more: with all
+but the last open for the whole voyage, 100 legs took 21 seconds and 380 MB.
+
+## What's proved
+For any voyage once it's been read, whatever figures the C module returns, and for runs that finish:
+- Every arrival is in one of its port's windows. A tidal port is entered on a tide, and left on one
+  unless it's the last.
+- No stay is shorter than its minimum.
+- Each leg's speed is in the ship's range, and the leg has the time that its miles take at that
+  speed, keeping to each slow zone's limit.
+- Sailing, waiting and port minutes add up exactly to the voyage.
+- No valid timetable burns less, by the estimator's figures, among those with one speed for each leg
+  in tenths of a knot. So the new total never exceeds a valid old one's.
+- The search gives up only if there's no such timetable.
+
+**Checked on every run:** the old timetable is held to the same rules before a saving is shown, and
+the estimator has to give one figure for each speed, none of them negative.
+
+**Only tested:** the C module (that it estimates by the cube law, and aims for each middle), reading
+the file, printing the report, and the reason that's given for a voyage that can't be sailed. That
+the program doesn't crash or run out of memory isn't proved either.
+
+## Where things are
+- legacy/ is the old C module. src/shore.stet and src/shore.c call it, in a sandbox.
+- src/voyage.stet describes a voyage, and src/timetable.stet says what makes a timetable valid.
+- src/pricing.stet, src/frontier.stet and src/search.stet find the cheapest one.
+- src/comparison.stet sets it beside the old one, and states the rules above.
