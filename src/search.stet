@@ -5,7 +5,7 @@
 // about the estimator's curve, and a gap between windows costs it nothing, however long.
 import ./frontier { Way, covers }
 import ./pricing { PricedLeg, PricedVoyage }
-import ./timetable { Passage, can_sail, fuel_of, is_valid, keeps_rules }
+import ./timetable { Passage, can_sail, end_of, fuel_of, is_unbeaten, is_valid, keeps_rules }
 import ./voyage { Port, first_within, is_in }
 
 // No timetable gets past the port at the end of this leg.
@@ -163,12 +163,15 @@ fn trace_back(voyage: PricedVoyage, frontiers: [List<Way>], last: Size) -> List<
   proved require last < frontiers[voyage.legs.size].size
   claim is_valid(voyage, result)
   claim fuel_of(result) == frontiers[voyage.legs.size][last].fuel
+  claim end_of(voyage.departs, result) == frontiers[voyage.legs.size][last].time
 
   var passages = List<Passage>(), position = last
   for at in reverse 0..voyage.legs.size {
     invariant can_sail(voyage.legs[at..], frontiers[at][position].time, passages)
     invariant frontiers[at][position].fuel + fuel_of(passages)
       == frontiers[voyage.legs.size][last].fuel
+    invariant end_of(frontiers[at][position].time, passages)
+      == frontiers[voyage.legs.size][last].time
 
     way = frontiers[at + 1][position]
     passages.insert(0, passage_of(frontiers[at], voyage.legs[at], way))
@@ -179,11 +182,9 @@ fn trace_back(voyage: PricedVoyage, frontiers: [List<Way>], last: Size) -> List<
 }
 
 pub fn cheapest_timetable(voyage: PricedVoyage) -> List<Passage> {
-  claim if succeeds { is_valid(voyage, result) }
-
-  // If there's any valid timetable, it finds one that burns no more.
-  claim every rival: List<Passage> {
-    if is_valid(voyage, rival) { succeeds and fuel_of(result) <= fuel_of(rival) }
+  claim if succeeds { is_valid(voyage, result) and is_unbeaten(voyage, result) }
+  claim if fails {
+    every rival: List<Passage> { not is_valid(voyage, rival) }
   }
 
   var frontiers: List<List<Way>> = [[Way { time: voyage.departs, fuel: 0, previous: 0, pace: 0 }]]
@@ -206,13 +207,15 @@ pub fn cheapest_timetable(voyage: PricedVoyage) -> List<Passage> {
     frontiers.push(departures)
   }
 
-  cheapest =
-    frontiers[voyage.legs.size].find_min_by(way => way.fuel) else panic("no frontier is empty")
+  endings = frontiers[voyage.legs.size]
+  best = endings.find_min_by(way => (way.fuel, way.time)) else panic("no frontier is empty")
   prove every rival: List<Passage> {
-    if is_valid(voyage, rival) { frontiers[voyage.legs.size][cheapest].fuel <= fuel_of(rival) }
+    if is_valid(voyage, rival) {
+      covers(endings, end_of(voyage.departs, rival), fuel_of(rival))
+    }
   } by {
     if is_valid(voyage, rival) { keeps_up(voyage, frontiers, rival, voyage.legs.size) }
   }
 
-  trace_back(voyage, frontiers, cheapest)
+  trace_back(voyage, frontiers, best)
 }

@@ -30,6 +30,13 @@ test "she waits outside for a window, and in port for a tide" {
   expect (passage.pace.speed, passage.waiting(), passage.stay()) == (80, 250, 700)
 }
 
+test "of the speeds that burn the same, it takes the one that ends soonest" {
+  var asked = cruise([open_leg(1000, deep_port([any_time]))])
+  asked.ship.burn_at_max_speed = 24  // The leg rounds to 1 kg up to 10.9 knots, and to 2 at 11.
+  expect cheapest_timetable(price(asked)).map(passage => (passage.pace.speed, passage.leaves))
+    == [(109, 551)]
+}
+
 test "windows thousands of years apart cost nothing" {
   far = open_leg(1000, deep_port([window(500, 600), window(4_000_000_000, 4_100_000_000)]))
   expect speeds(plan([far, open_leg(1000, deep_port([any_time]))])) == [80, 80]
@@ -57,8 +64,9 @@ fn model_allows(windows: [Window], minute: Int) -> Bool {
   windows.any(each_window => each_window.opens <= minute and minute <= each_window.closes)
 }
 
-// The least fuel of any timetable, or none if there isn't one. It tries every wait and every stay.
-fn model_fuel(voyage: PricedVoyage) -> Int? {
+// The least fuel of any timetable and the soonest end for that fuel, or none if there's no
+// timetable. It tries every wait and every stay.
+fn model_best(voyage: PricedVoyage) -> (Int, Int)? {
   horizon = 100
   var leaving = Map.of_pairs([(0, 0)])
   for priced in voyage.legs {
@@ -82,7 +90,7 @@ fn model_fuel(voyage: PricedVoyage) -> Int? {
     }
   }
 
-  leaving.values().min()
+  leaving.map((ends, fuel) => (fuel, ends)).min()
 }
 
 fn keep_least(edit fuels: Map<Int, Int>, minute: Int, fuel: Int) {
@@ -91,13 +99,17 @@ fn keep_least(edit fuels: Map<Int, Int>, minute: Int, fuel: Int) {
 }
 
 test "it finds what trying every timetable finds" (drafts: [Draft; 3]) {
-  voyage = price(voyage_of(drafts[..each(1, 2, 3)]))
-  least = model_fuel(voyage) else {
+  var asked = voyage_of(drafts[..each(1, 2, 3)])
+
+  // At the lower burn a leg takes only a few kilograms, so many timetables tie on fuel.
+  asked.ship.burn_at_max_speed = each(10_000_000, 1000)
+  voyage = price(asked)
+  best = model_best(voyage) else {
     expect cheapest_timetable(voyage) fails Impossible { .. }
     return
   }
 
   passages = cheapest_timetable(voyage)
   expect first_fault(voyage, passages) is none
-  expect totals(passages).fuel == least
+  expect (totals(passages).fuel, passages[passages.size - 1].leaves) == best
 }

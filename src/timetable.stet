@@ -33,6 +33,22 @@ pub spec fn is_valid(voyage: PricedVoyage, passages: [Passage]) -> Bool {
 
 pub spec fn fuel_of(passages: [Passage]) -> Int { passages.sum(passage => Int(passage.pace.fuel)) }
 
+pub spec fn end_of(departs: Int, passages: [Passage]) -> Int {
+  if passages.size == 0 { departs } else { passages[passages.size - 1].leaves }
+}
+
+// No valid timetable burns less, and none that burns the same ends sooner.
+pub spec fn is_unbeaten(voyage: PricedVoyage, passages: [Passage]) -> Bool {
+  every rival: List<Passage> {
+    if is_valid(voyage, rival) {
+      fuel_of(passages) <= fuel_of(rival)
+        and if fuel_of(passages) == fuel_of(rival) {
+          end_of(voyage.departs, passages) <= end_of(voyage.departs, rival)
+        }
+    }
+  }
+}
+
 pub table Breach | message: Str {
   missed_window  | "misses every allowed window"
   short_stay     | "cuts the stay short"
