@@ -21,8 +21,18 @@ pub spec fn has_every_pace(ship: Ship, priced: PricedLeg) -> Bool {
   }
 }
 
+// The estimator was asked about this ship on this leg, and each pace has its figure for that speed.
+pub spec fn has_estimated_fuel(ship: Ship, priced: PricedLeg) -> Bool {
+  any Shore.estimate(asked_ship, asked_leg, speeds) returned fuels {
+    asked_ship == ship and asked_leg == priced.leg and every step, pace in priced.paces {
+      speeds.get(step) == pace.speed and fuels.get(step) == pace.fuel
+    }
+  }
+}
+
 fn price_leg(ship: Ship, take leg: Leg) -> PricedLeg {
   claim result.leg == old leg and has_every_pace(ship, result)
+  claim has_estimated_fuel(ship, result)
 
   speeds = List.filled_by(ship.max_speed - ship.min_speed + 1, step => Speed(ship.min_speed + step))
   fuels = Shore.estimate(ship, leg, speeds)
@@ -38,6 +48,7 @@ pub fn price(voyage: Voyage) -> PricedVoyage {
   claim result.ship == voyage.ship and result.departs == voyage.departs
   claim result.legs.size == voyage.legs.size
   claim every at, leg in voyage.legs { result.legs[at].leg == leg }
+  claim every priced in result.legs { has_estimated_fuel(voyage.ship, priced) }
 
   var legs = List<PricedLeg>()
   for leg in voyage.legs { legs.push(price_leg(voyage.ship, leg)) }

@@ -20,6 +20,10 @@ test "the largest numbers don't overflow" {
   expect Shore.estimate(ship, leg, [1000]) == [104_166_667]  // It takes 250 hours.
 }
 
+fn open_water_fuel(ship: Ship, distance: Distance, speed: Speed) -> Int {
+  Shore.estimate(ship, open_leg(distance, deep_port([any_time])), [speed])[0]
+}
+
 test "an estimate is the cube law's, to the nearest kilogram" (
   one: Speed,
   other: Speed,
@@ -30,8 +34,19 @@ test "an estimate is the cube law's, to the nearest kilogram" (
   ship = Ship { min_speed: 1, max_speed, burn_at_max_speed: burn }
   days = F64(distance) / F64(speed) / 24.0
   exact = F64(burn) * (F64(speed) / F64(max_speed)).powi(3) * days
-  fuels = Shore.estimate(ship, open_leg(distance, deep_port([any_time])), [speed])
-  expect (F64(fuels[0]) - exact).abs() <= 0.501
+  expect (F64(open_water_fuel(ship, distance, speed)) - exact).abs() <= 0.501
+}
+
+test "open water and each slow zone are estimated and rounded on their own" (
+  ship: Ship,
+  drawn: Speed,
+  open_water: Distance,
+  slow_zones: List<SlowZone>,
+) {
+  speed = min(drawn, ship.max_speed)
+  alone = slow_zones.sum(zone => open_water_fuel(ship, zone.distance, min(speed, zone.limit)))
+  leg = Leg { open_water, slow_zones, to: deep_port([any_time]) }
+  expect Shore.estimate(ship, leg, [speed]) == [open_water_fuel(ship, open_water, speed) + alone]
 }
 
 // The liner takes from 300 to 750 minutes over these 100 miles.
