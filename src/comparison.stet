@@ -1,8 +1,8 @@
 // The new timetable beside the old module's, for one voyage.
-import ./pricing { PricedVoyage, price }
+import ./pricing { PricedVoyage, has_estimated_fuel, is_same_voyage, price }
 import ./search { cheapest_timetable }
-import ./shore { old_timetable }
-import ./timetable { Fault, Passage, Totals, first_fault, fuel_of, is_valid, totals }
+import ./shore { is_old_modules, old_timetable }
+import ./timetable { Fault, Passage, Totals, first_fault, fuel_of, is_unbeaten, is_valid, totals }
 import ./voyage { Voyage }
 
 pub type Comparison {
@@ -13,7 +13,7 @@ pub type Comparison {
   pub readonly new_totals: Totals,
   pub readonly old_fuel: Int,
 }
-  claim is_valid(@voyage, @new_passages)
+  claim is_valid(@voyage, @new_passages) and is_unbeaten(@voyage, @new_passages)
   claim (@old_fault is none) == is_valid(@voyage, @old_passages)
   claim @new_totals.fuel == fuel_of(@new_passages) and @old_fuel == fuel_of(@old_passages)
 
@@ -26,6 +26,15 @@ pub type Comparison {
   }
 
 pub fn compare(asked: Voyage) -> Comparison {
+  // Comparison's claims are about its own fields. These tie them to what was asked, and to what the
+  // C module answered.
+  claim if succeeds { is_same_voyage(asked, result.voyage) }
+  claim if succeeds {
+    every priced in result.voyage.legs { has_estimated_fuel(asked.ship, priced) }
+  }
+
+  claim if succeeds { is_old_modules(asked, result.old_passages) }
+
   // These say what must never happen to the ship, straight from the voyage that was asked for, and
   // without `is_valid`.
   claim if succeeds { result.new_passages.size == asked.legs.size }

@@ -44,10 +44,16 @@ fn price_leg(ship: Ship, take leg: Leg) -> PricedLeg {
   PricedLeg { leg, paces }
 }
 
+// It has the ship, the start and the legs that were asked for.
+pub spec fn is_same_voyage(asked: Voyage, priced: PricedVoyage) -> Bool {
+  priced.ship == asked.ship
+    and priced.departs == asked.departs
+    and priced.legs.size == asked.legs.size
+    and every at, leg in asked.legs { priced.legs[at].leg == leg }
+}
+
 pub fn price(voyage: Voyage) -> PricedVoyage {
-  claim result.ship == voyage.ship and result.departs == voyage.departs
-  claim result.legs.size == voyage.legs.size
-  claim every at, leg in voyage.legs { result.legs[at].leg == leg }
+  claim is_same_voyage(voyage, result)
   claim every priced in result.legs { has_estimated_fuel(voyage.ship, priced) }
 
   var legs = List<PricedLeg>()
