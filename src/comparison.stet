@@ -1,4 +1,5 @@
 // The new timetable beside the old module's, for one voyage.
+import ./orders { Order, as_timetable, can_be_sailed_by }
 import ./pricing { PricedVoyage, has_estimated_fuel, is_same_voyage, price }
 import ./search { cheapest_timetable }
 import ./shore { is_old_modules, old_timetable }
@@ -69,7 +70,18 @@ pub fn compare(asked: Voyage) -> Comparison {
     }
   }
 
+  // She's never kept at home, or made to burn more, when there are orders that she could obey.
+  claim every orders: List<Order> {
+    if can_be_sailed_by(asked, orders) {
+      succeeds and result.new_totals.fuel <= fuel_of(as_timetable(asked, result.voyage, orders))
+    }
+  }
+
   voyage = price(asked)
+  prove every orders: List<Order> {
+    if can_be_sailed_by(asked, orders) { is_valid(voyage, as_timetable(asked, voyage, orders)) }
+  }
+
   new_passages = cheapest_timetable(voyage)
   old_passages = old_timetable(asked)
   old_fault = first_fault(voyage, old_passages)

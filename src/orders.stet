@@ -1,0 +1,40 @@
+// What it takes to sail a voyage, in the words of the voyage that was asked for. It says nothing of
+// paces or fuel, and doesn't use `is_valid`, so that a mistake there can't hide a wrong refusal.
+import ./pricing { PricedVoyage, is_same_voyage }
+import ./timetable { Passage, is_valid }
+import ./voyage { Leg, Ship, Speed, Time, Voyage, is_in }
+
+// What a master is told for one leg.
+pub data Order { speed: Speed, departs: Time, arrives: Time, leaves: Time }
+
+spec fn can_obey(ship: Ship, leg: Leg, order: Order) -> Bool {
+  ship.min_speed <= order.speed <= ship.max_speed
+    and order.arrives - order.departs >= leg.sailing_minutes(order.speed)
+    and order.leaves - order.arrives >= leg.to.min_stay
+    and is_in(leg.to.windows, order.arrives)
+    and is_in(leg.to.arrival_tides, order.arrives)
+    and is_in(leg.to.departure_tides, order.leaves)
+}
+
+pub spec fn can_be_sailed_by(asked: Voyage, orders: [Order]) -> Bool {
+  orders.size == asked.legs.size and every at, order in orders {
+    can_obey(asked.ship, asked.legs[at], order)
+      and order.departs == if at == 0 { asked.departs } else { orders[at - 1].leaves }
+  }
+}
+
+// The same speeds and times, with each leg's minutes and fuel at that speed. It's always valid, so
+// the search, which tries every valid timetable, leaves out no orders that the ship could obey.
+// Only claims call it, but it isn't a `spec fn`, since its list has to fit the code's types.
+pub fn as_timetable(asked: Voyage, voyage: PricedVoyage, orders: [Order]) -> List<Passage> {
+  proved require is_same_voyage(asked, voyage) and can_be_sailed_by(asked, orders)
+  claim never panics
+  claim is_valid(voyage, result)
+
+  List.filled_by(orders.size, at => Passage {
+    departs: orders[at].departs,
+    pace: voyage.legs[at].paces[orders[at].speed - voyage.ship.min_speed],
+    arrives: orders[at].arrives,
+    leaves: orders[at].leaves,
+  })
+}
