@@ -36,18 +36,24 @@ static const struct office_window *next_window(struct office_windows windows, in
   return next;
 }
 
+static int64_t middle(struct office_window window) {
+  return window.opens + (window.closes - window.opens) / 2;
+}
+
 static int64_t later(int64_t a, int64_t b) { return a > b ? a : b; }
 
 struct office_passage office_schedule(const struct office_ship *ship, const struct office_leg *leg,
                                       int64_t departs) {
   int64_t soonest = departs + sailing_minutes(leg->route, ship->max_speed);
   const struct office_window *window = next_window(leg->arrival, soonest);
-  int64_t arrives = soonest;
-  if (window) arrives = later(soonest, window->opens + (window->closes - window->opens) / 2);
+  int64_t arrives = soonest, speed = ship->max_speed;
+  if (window && middle(*window) >= soonest) {
+    arrives = middle(*window);
 
-  /* This ends, since full speed is fast enough. */
-  int64_t speed = ship->min_speed;
-  while (departs + sailing_minutes(leg->route, speed) > arrives) speed++;
+    /* This ends, since full speed is fast enough. */
+    speed = ship->min_speed;
+    while (departs + sailing_minutes(leg->route, speed) > arrives) speed++;
+  }
 
   int64_t leaves = arrives + leg->min_stay;
   const struct office_window *tide = next_window(leg->departure, leaves);

@@ -1,6 +1,6 @@
 // These tests call the real C code.
 import ./pricing { Pace }
-import ./samples { cruise, deep_port, liner, open_leg, tidal_port, window }
+import ./samples { Draft, cruise, deep_port, liner, open_leg, tidal_port, voyage_of, window }
 import ./voyage { DailyBurn, Distance, Port, SlowZone, any_time }
 
 test "half the speed burns a quarter of the fuel" {
@@ -68,6 +68,13 @@ test "it sails flat out if the middle is too soon, or every window is" {
   expect passage.pace.speed == 200 and passage.arrives == 300
 }
 
+test "flat out is full speed, even if a lower one rounds to the same minute" {
+  // These 1.1 miles take 4 minutes at any speed from 16.5 knots up.
+  passage = old_timetable(cruise([open_leg(11, deep_port([window(0, each(3, 7))]))]))[0]
+  expect passage.pace.speed == 200 and passage.arrives == 4
+  expect old_timetable(cruise([open_leg(11, deep_port([window(0, 8)]))]))[0].pace.speed == 165
+}
+
 test "it waits outside if the lowest speed is too fast" {
   passage = hundred_miles(deep_port([window(900, 1100)]))
   expect passage.pace.speed == 80 and passage.waiting() == 250
@@ -83,4 +90,61 @@ test "each leg starts when the last stay ends" {
   back = open_leg(1000, deep_port([window(1000, 1120)]))
   passages = old_timetable(cruise([there, back]))
   expect passages.map(passage => (passage.departs, passage.pace.speed)) == [(0, 100), (660, 150)]
+}
+
+fn model_minutes(leg: Leg, speed: Int) -> Int {
+  in_zones = leg.slow_zones.sum(zone => (zone.distance * 60).ceil_div(min(speed, zone.limit)))
+  (leg.open_water * 60).ceil_div(speed) + in_zones
+}
+
+// The old module's rule, as NOTES.md gives it.
+fn model_passage(ship: Ship, leg: Leg, departs: Int) -> Passage {
+  soonest = departs + model_minutes(leg, ship.max_speed)
+  var reachable = List<(Int, Int)>()
+  for arrival in leg.to.windows {
+    for tide in leg.to.arrival_tides {
+      (opens, closes) = (max(arrival.opens, tide.opens), min(arrival.closes, tide.closes))
+      if max(opens, soonest) <= closes { reachable.push((opens, closes)) }
+    }
+  }
+
+  var speed = ship.max_speed, arrives = soonest
+  if reachable.min_by(span => span.0) is some((opens, closes)) {
+    middle = (opens + closes).floor_div(2)
+    for slower in reverse ship.min_speed..=ship.max_speed {
+      if departs + model_minutes(leg, slower) <= middle {
+        speed = slower
+        arrives = middle
+      }
+    }
+  }
+
+  ready = arrives + leg.to.min_stay
+  chances = leg.to.departure_tides.filter(tide => tide.closes >= ready)
+  leaves = chances.map(tide => max(Int(tide.opens), ready)).min() else ready
+  fuel = Shore.estimate(ship, leg, [speed])[0]
+  Passage {
+    departs,
+    pace: Pace { speed, minutes: model_minutes(leg, speed), fuel },
+    arrives,
+    leaves,
+  }
+}
+
+fn model_timetable(voyage: Voyage) -> List<Passage> {
+  var passages = List<Passage>()
+  for leg in voyage.legs {
+    passages.push(model_passage(voyage.ship, leg, passages.last()?.leaves else voyage.departs))
+  }
+
+  passages
+}
+
+test "the old timetable follows its rule when time is short" (drafts: [Draft; 3]) {
+  voyage = voyage_of(drafts)
+  expect old_timetable(voyage) == model_timetable(voyage)
+}
+
+test "the old timetable follows its rule for any ship, date and port" (voyage: Voyage) {
+  expect old_timetable(voyage) == model_timetable(voyage)
 }
