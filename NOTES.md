@@ -31,4 +31,6 @@
 - The old module is given the windows already cut down to the tides. It aims for the middle of the
   first that it can reach, at the lowest speed that gets there. If the middle is too soon, or no
   window is left, it sails flat out.
+- For the old module, the first window is the first to open, and of those the first to close. A middle
+  that falls between two minutes is the earlier one.
 - A voyage has to end by the year 9999.

@@ -26,12 +26,17 @@ static int64_t sailing_minutes(struct office_route route, int64_t speed) {
   return minutes;
 }
 
-/* Of the windows that haven't closed by this time, returns the first to open, or NULL. */
+static int comes_before(struct office_window a, struct office_window b) {
+  return a.opens < b.opens || (a.opens == b.opens && a.closes < b.closes);
+}
+
+/* Of the windows that haven't closed by this time, returns the first to open, or NULL. Of those that
+ * open together it's the first to close, so that the order of the list doesn't matter. */
 static const struct office_window *next_window(struct office_windows windows, int64_t time) {
   const struct office_window *next = NULL;
   for (size_t i = 0; i < windows.count; i++) {
     const struct office_window *window = &windows.items[i];
-    if (window->closes >= time && (!next || window->opens < next->opens)) next = window;
+    if (window->closes >= time && (!next || comes_before(*window, *next))) next = window;
   }
   return next;
 }

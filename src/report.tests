@@ -1,5 +1,5 @@
 import ./comparison { compare }
-import ./samples { cruise, deep_port, open_leg, window }
+import ./samples { Draft, cruise, deep_port, open_leg, voyage_of, window }
 import ./voyage { SlowZone }
 
 fn report_of(legs: [Leg]) -> Text { render("Home", compare(cruise(legs))) }
@@ -44,6 +44,24 @@ test "a name can't add a line to the report" {
   second.to.name = "\nForged"
   text = render("\nForged", compare(cruise([first, second])))
   expect text.count("Forged") == 4 and not text.contains("\nForged")
+}
+
+fn outcome(voyage: Voyage) -> Text {
+  render(voyage.from, compare(voyage)) catch e { explain(voyage, e) }
+}
+
+test "the order of windows and tides changes nothing that's printed" (drafts: [Draft; 2]) {
+  var asked = voyage_of(drafts)
+  for edit leg in asked.legs { leg.open_water += 1 }  // A file can't give a leg of no miles.
+
+  var reversed = copy asked
+  for edit leg in reversed.legs {
+    leg.to.windows.reverse()
+    leg.to.arrival_tides.reverse()
+    leg.to.departure_tides.reverse()
+  }
+
+  expect outcome(reversed) == outcome(asked)
 }
 
 expect date_and_time(-1) == "1969-12-31 23:59"

@@ -109,7 +109,7 @@ fn model_passage(ship: Ship, leg: Leg, departs: Int) -> Passage {
   }
 
   var speed = ship.max_speed, arrives = soonest
-  if reachable.min_by(span => span.0) is some((opens, closes)) {
+  if reachable.min() is some((opens, closes)) {
     middle = (opens + closes).floor_div(2)
     for slower in reverse ship.min_speed..=ship.max_speed {
       if departs + model_minutes(leg, slower) <= middle {
@@ -147,4 +147,10 @@ test "the old timetable follows its rule when time is short" (drafts: [Draft; 3]
 
 test "the old timetable follows its rule for any ship, date and port" (voyage: Voyage) {
   expect old_timetable(voyage) == model_timetable(voyage)
+}
+
+test "of two windows that open together, it takes the shorter, however they're listed" {
+  (short, long) = (window(400, 500), window(400, 800))
+  expect hundred_miles(deep_port([short, long])).arrives == 450
+  expect hundred_miles(deep_port([long, short])).arrives == 450
 }
