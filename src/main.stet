@@ -22,6 +22,16 @@ fn complain(exit_code: u8, message: Str) -> u8 {
 }
 
 fn main() -> u8 {
+  // It plans the voyage that it read, and writes the report on that plan.
+  claim before compare(asked) { last voyage_file.parse returned read and asked == read }
+  claim before io.write_stdout(written) {
+    any compare(asked) returned compared { written == report.render(asked.from, compared).bytes }
+  }
+
+  // `--help` ends the program inside `cli.read`, so it isn't a result of 0 here.
+  claim if result == 0 { io.write_stdout returned _ }
+  claim if result == 1 { compare failed _ }
+
   options = cli.read<Options>("steady-speeds") catch e { return cli.report(e) }
   voyage = voyage_file.parse(io.reader_or_stdin(options.file?.path()).read_all()) catch e {
     return complain(2, "{e}")

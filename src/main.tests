@@ -56,6 +56,15 @@ test "a missing or mistaken file exits with 2" with scenarios {
   })
 }
 
+test "a mistaken command line exits with 2, and a request for help with 0" with scenarios {
+  with_tool(() => {
+    mistake = run_command(each("--fast iberia.json", "iberia.json iberia.json"))
+    expect mistake.exit_code == 2 and mistake.stdout == ""
+    help = run_command("--help")
+    expect help.exit_code == 0 and help.stdout.starts_with("usage: steady-speeds [FILE]\n")
+  })
+}
+
 test "lost output exits with 3" with scenarios {
   with_tool(() => {
     process = start_command("iberia.json")

@@ -77,6 +77,13 @@ pub fn first_fault(voyage: PricedVoyage, passages: [Passage]) -> Fault? {
   require passages.size == voyage.legs.size
   claim (result is none) == is_valid(voyage, passages)
 
+  // The leg that's named is the first one that can't be sailed as it's written.
+  claim if result is some(fault) {
+    fault.leg < passages.size
+      and can_sail(voyage.legs[..fault.leg], voyage.departs, passages[..fault.leg])
+      and not can_sail(voyage.legs[..fault.leg + 1], voyage.departs, passages[..fault.leg + 1])
+  }
+
   for at, passage in passages {
     departs = if at == 0 { voyage.departs } else { passages[at - 1].leaves }
     if find_breach(voyage.legs[at], departs, passage) is some(breach) {
