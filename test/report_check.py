@@ -10,6 +10,7 @@ import re
 import subprocess
 from collections import namedtuple
 from datetime import datetime, timedelta, timezone
+from decimal import ROUND_HALF_UP, Decimal
 from fractions import Fraction
 
 START = datetime(2027, 1, 1, tzinfo=timezone.utc)
@@ -179,7 +180,8 @@ def check_report(voyage, result):
         verdict = "The old timetable already burns as little as it can."
     else:
         assert saved > 0
-        verdict = f"Saved: {tonnes(saved)} t ({100 * saved / old_fuel:.1f}%)"
+        percent = Decimal(100 * saved / old_fuel).quantize(Decimal("0.1"), ROUND_HALF_UP)
+        verdict = f"Saved: {tonnes(saved)} t ({percent}%)"
     expected = f"New fuel: {tonnes(new_fuel)} t\nOld fuel: {tonnes(old_fuel)} t\n{verdict}\n"
     assert fuel_summary == expected, (fuel_summary, expected)
     return new_fuel, now
