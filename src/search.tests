@@ -51,6 +51,15 @@ test "a window can be made with no minute to spare, but not a minute sooner" {
   }
 }
 
+test "a voyage can end in the last minute of the year 9999, but no later" {
+  last_hour = [window(any_time.closes - 59, any_time.closes)]
+  expect plan([open_leg(1000, deep_port(last_hour, min_stay: 59))])[0].leaves == any_time.closes
+  expect plan([open_leg(1000, deep_port(last_hour, min_stay: 60))]) fails Impossible {
+    leg: 0,
+    obstacle: :no_tide(any_time.closes + 1),
+  }
+}
+
 test "a tide can keep her out of a port, or in it" {
   expect plan([
     open_leg(1000, tidal_port([window(400, 500)], [window(501, 600)])),
