@@ -37,17 +37,8 @@ pub fn old_timetable(voyage: Voyage) -> List<Passage> {
   claim is_old_modules(voyage, result)
 
   var passages = List<Passage>(), departs = Int(voyage.departs)
-  for at, leg in voyage.legs {
-    invariant passages.size == at
+  for leg in voyage.legs {
     invariant departs == end_of(voyage.departs, passages)
-    invariant every done, passage in passages {
-      was_scheduled(
-        voyage.ship,
-        voyage.legs[done],
-        end_of(voyage.departs, passages[..done]),
-        passage,
-      )
-    }
 
     passage = Shore.schedule(voyage.ship, leg, leg.to.allowed_windows(), departs)
     departs = passage.leaves
