@@ -35,6 +35,9 @@ pub fn compare(asked: Voyage) -> Comparison {
   }
 
   claim if succeeds { is_old_modules(asked, result.old_passages) }
+  claim if succeeds {
+    result.old_fault == first_fault(result.voyage, result.old_passages)
+  }
 
   // These say what must never happen to the ship, straight from the voyage that was asked for, and
   // without `is_valid`.
