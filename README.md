@@ -67,19 +67,38 @@ For any voyage once it's been read, whatever figures the C module returns, and f
 - Each leg's speed is in the ship's range, and the leg has the time that its miles take at that
   speed, keeping to each slow zone's limit.
 - Sailing, waiting and port minutes add up exactly to the voyage.
-- No valid timetable burns less, by the estimator's figures, among those with one speed for each leg
-  in tenths of a knot. So the new total never exceeds a valid old one's.
-- The search gives up only if there's no such timetable.
+- No valid timetable burns less, among those with one speed for each leg in tenths of a knot. So the
+  new total never exceeds a valid old one's. Of those that burn the same, none ends sooner.
+- A voyage is refused only if no such speeds and times can sail it by the end of the year 9999.
+- Each leg's new fuel is the figure that the C estimator returned for that ship, leg and speed.
+- The old timetable is what the C scheduler returned, leg by leg, for the same voyage. It's called
+  valid exactly when it keeps the same rules, and otherwise its first bad leg is the one named.
+- The command plans the voyage that it read, and hands that plan to the code that lays out the
+  report. Apart from `--help`, it exits with 0 only once that report is written, and it exits with 1
+  only if the voyage was refused.
 
-**Checked on every run:** the old timetable is held to the same rules before a saving is shown, and
-the estimator has to give one figure for each speed, none of them negative.
+So the proofs begin after the file has been turned into a voyage, and end before the plan is turned
+into text. They don't look inside the C module.
 
-**Only tested:** the C module (that it estimates by the cube law, and aims for each middle), reading
-the file, printing the report, and the reason that's given for a voyage that can't be sailed. That
-the program doesn't crash or run out of memory isn't proved either.
+**Checked on every run:** the estimator has to give one figure for each speed, none of them negative.
+
+**Only tested:**
+- The C module. The estimator is compared with the cube law, and the scheduler's speeds and times
+  with a plain version of the rule in NOTES.md, on drawn legs and voyages.
+- Reading the file, including that the last port needs no tide to leave, and printing the report.
+  Scripts work out every printed figure from the file, for 1,000 drawn voyages and three large ones.
+  For the drawn ones they also find the least fuel and the soonest end by themselves.
+- That she enters and leaves each port as soon as she may, which decides what's counted as waiting
+  and what as time in port.
+- Which rule the old timetable is said to break, and the leg and reason that are given for a refusal.
+- That the order of the windows and tides changes nothing.
+
+That the program doesn't crash or run out of memory isn't proved either.
 
 ## Where things are
 - legacy/ is the old C module. src/shore.stet and src/shore.c call it, in a sandbox.
 - src/voyage.stet describes a voyage, and src/timetable.stet says what makes a timetable valid.
 - src/pricing.stet, src/frontier.stet and src/search.stet find the cheapest one.
-- src/comparison.stet sets it beside the old one, and states the rules above.
+- src/comparison.stet sets it beside the old one, and states the rules above. src/orders.stet says
+  for it what "can be sailed" means.
+- test/report_check.py checks the built program's report, using none of the program's code.
