@@ -47,6 +47,14 @@ test "a voyage that can't be sailed exits with 1, and says why" with scenarios {
   })
 }
 
+test "a stay that runs past the year 9999 isn't blamed on the tide" with scenarios {
+  with_tool(() => {
+    reason = "the stay would run past the year 9999"
+    expect run_changed("480", "5000000000") == refusal("1, to Vigo", reason)
+    expect run_changed(": 0", ": 5000000000") == refusal("4, to Funchal", reason)
+  })
+}
+
 test "a missing or mistaken file exits with 2" with scenarios {
   with_tool(() => {
     expect run_command("x")

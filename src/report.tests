@@ -1,6 +1,6 @@
 import ./comparison { compare }
 import ./samples { Draft, cruise, deep_port, open_leg, voyage_of, window }
-import ./voyage { SlowZone }
+import ./voyage { SlowZone, any_time }
 
 fn report_of(legs: [Leg]) -> Text { render("Home", compare(cruise(legs))) }
 
@@ -29,6 +29,12 @@ test "an old timetable that isn't valid has its total shown, and no saving" {
     The old timetable isn't valid: leg 2, to Port, misses every allowed window.
 
     """)
+}
+
+test "an old timetable that runs past the year 9999 isn't blamed on the tide" {
+  last_hour = window(any_time.closes - 59, any_time.closes)
+  expect report_of([open_leg(1000, deep_port([last_hour], min_stay: 59))])
+    .ends_with("The old timetable isn't valid: leg 1, to Port, runs past the year 9999.\n")
 }
 
 test "a leg that's all slow zone never shows a speed above the limit" {
