@@ -1,7 +1,7 @@
 // The new timetable beside the old module's, for one voyage.
 import ./orders { Order, as_timetable, can_be_sailed_by }
 import ./pricing { PricedVoyage, has_estimated_fuel, is_same_voyage, price }
-import ./search { cheapest_timetable }
+import ./search { Impossible, cheapest_timetable, has_obstacle }
 import ./shore { is_old_modules, old_timetable }
 import ./timetable { Fault, Passage, Totals, first_fault, fuel_of, is_unbeaten, is_valid, totals }
 import ./voyage { Voyage }
@@ -78,6 +78,11 @@ pub fn compare(asked: Voyage) -> Comparison {
     if can_be_sailed_by(asked, orders) {
       succeeds and result.new_totals.fuel <= fuel_of(as_timetable(asked, result.voyage, orders))
     }
+  }
+
+  // If she is kept at home, the reason that's given is true of the port that's named.
+  claim if fails Impossible { leg, obstacle } {
+    leg < asked.legs.size and has_obstacle(asked.legs[leg].to, obstacle)
   }
 
   voyage = price(asked)

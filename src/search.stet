@@ -6,13 +6,29 @@
 import ./frontier { Way, covers }
 import ./pricing { PricedLeg, PricedVoyage }
 import ./timetable { Passage, can_sail, end_of, fuel_of, is_unbeaten, is_valid, keeps_rules }
-import ./voyage { Port, first_within, is_in }
+import ./voyage { Port, first_within, is_in, is_off_tide }
 
 // No timetable gets past the port at the end of this leg.
 pub data Impossible { leg: Size, obstacle: Obstacle }
 
 // A time here is the soonest that any timetable could manage.
 pub type Obstacle = windows_miss_tides | too_late(landfall: Int) | no_tide(ready: Int)
+
+spec fn lets_in(to: Port, time: Int) -> Bool {
+  is_in(to.windows, time) and is_in(to.arrival_tides, time)
+}
+
+// What the user is told is true of the port.
+pub spec fn has_obstacle(to: Port, obstacle: Obstacle) -> Bool {
+  match obstacle {
+    :windows_miss_tides => every time: Int { not lets_in(to, time) }
+    :too_late(landfall) => every time: Int {
+      if time >= landfall { not lets_in(to, time) }
+    }
+    :no_tide(ready) => is_off_tide(to.departure_tides, ready)
+      and every tide in to.departure_tides { tide.closes < ready }
+  }
+}
 
 // The way's positions are in range, and its fuel is the earlier way's plus this leg's.
 spec fn follows(departures: [Way], priced: PricedLeg, way: Way) -> Bool {
@@ -136,6 +152,12 @@ fn call_at(landfalls: [Way], to: Port) -> List<Way> {
 
 // Why none of the landfalls leads on from the port.
 fn find_obstacle(landfalls: [Way], to: Port) -> Obstacle {
+  proved require every landfall in landfalls {
+    every leaves: Int { not can_call(to, landfall.time, leaves) }
+  }
+
+  claim has_obstacle(to, result)
+
   allowed = to.allowed_windows()
   if allowed.is_empty() { return :windows_miss_tides }
   soonest = landfalls.map(way => way.time).min() else panic("a ship has at least one speed")
@@ -185,6 +207,10 @@ pub fn cheapest_timetable(voyage: PricedVoyage) -> List<Passage> {
   claim if succeeds { is_valid(voyage, result) and is_unbeaten(voyage, result) }
   claim if fails {
     every rival: List<Passage> { not is_valid(voyage, rival) }
+  }
+
+  claim if fails Impossible { leg, obstacle } {
+    leg < voyage.legs.size and has_obstacle(voyage.legs[leg].leg.to, obstacle)
   }
 
   var frontiers: List<List<Way>> = [[Way { time: voyage.departs, fuel: 0, previous: 0, pace: 0 }]]

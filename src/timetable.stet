@@ -1,6 +1,6 @@
 // A timetable has a passage for each leg. This module says what makes one valid.
 import ./pricing { Pace, PricedLeg, PricedVoyage }
-import ./voyage { is_in, is_within }
+import ./voyage { is_in, is_off_tide, is_within }
 
 // One leg and the stay that follows it. The ship sails as soon as she departs, waits outside the
 // port until she arrives, and is in port until she leaves. These are Ints and not Times, since a
@@ -59,8 +59,23 @@ pub table Breach | message: Str {
 
 pub data Fault { leg: Size, breach: Breach }
 
+// What the user is told is true of the passage.
+spec fn commits(priced: PricedLeg, departs: Int, passage: Passage, breach: Breach) -> Bool {
+  to = priced.leg.to
+  match breach {
+    :missed_window =>
+      not (is_in(to.windows, passage.arrives) and is_in(to.arrival_tides, passage.arrives))
+    :short_stay => passage.leaves - passage.arrives < to.min_stay
+    :no_tide => is_off_tide(to.departure_tides, passage.leaves)
+    :wrong_start => passage.departs != departs
+    :wrong_pace =>
+      not priced.paces.has(passage.pace) or passage.arrives - passage.departs < passage.pace.minutes
+  }
+}
+
 fn find_breach(priced: PricedLeg, departs: Int, passage: Passage) -> Breach? {
   claim (result is none) == (passage.departs == departs and keeps_rules(priced, passage))
+  claim if result is some(breach) { commits(priced, departs, passage, breach) }
 
   to = priced.leg.to
   if passage.departs != departs { return :wrong_start }
@@ -82,6 +97,12 @@ pub fn first_fault(voyage: PricedVoyage, passages: [Passage]) -> Fault? {
     fault.leg < passages.size
       and can_sail(voyage.legs[..fault.leg], voyage.departs, passages[..fault.leg])
       and not can_sail(voyage.legs[..fault.leg + 1], voyage.departs, passages[..fault.leg + 1])
+  }
+
+  // It does break the rule that's named.
+  claim if result is some(fault) {
+    departs = end_of(voyage.departs, passages[..fault.leg])
+    commits(voyage.legs[fault.leg], departs, passages[fault.leg], fault.breach)
   }
 
   for at, passage in passages {

@@ -69,6 +69,11 @@ pub spec fn is_in(windows: [Window], time: Int) -> Bool {
   any window in windows { window.opens <= time <= window.closes }
 }
 
+// It's a minute of the calendar, and the tide is out. That's never so in a port with no tide.
+pub spec fn is_off_tide(tides: [Window], time: Int) -> Bool {
+  is_in([any_time], time) and not is_in(tides, time)
+}
+
 pub fn is_within(windows: [Window], time: Int) -> Bool {
   claim result == is_in(windows, time)
 
