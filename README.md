@@ -70,9 +70,13 @@ For any voyage once it's been read, whatever figures the C module returns, and f
 - No valid timetable burns less, among those with one speed for each leg in tenths of a knot. So the
   new total never exceeds a valid old one's. Of those that burn the same, none ends sooner.
 - A voyage is refused only if no such speeds and times can sail it by the end of the year 9999.
+- The reason for a refusal is true of the port that's named: its windows all miss the tide, or no
+  allowed window or no tide is left at the time that's given. A port with no tide is never said to
+  have run out of tides.
 - Each leg's new fuel is the figure that the C estimator returned for that ship, leg and speed.
 - The old timetable is what the C scheduler returned, leg by leg, for the same voyage. It's called
-  valid exactly when it keeps the same rules, and otherwise its first bad leg is the one named.
+  valid exactly when it keeps the same rules, and otherwise its first bad leg is the one named,
+  with a rule that this leg does break.
 - The command plans the voyage that it read, and hands that plan to the code that lays out the
   report. Apart from `--help`, it exits with 0 only once that report is written, and it exits with 1
   only if the voyage was refused.
@@ -90,7 +94,8 @@ into text. They don't look inside the C module.
   For the drawn ones they also find the least fuel and the soonest end by themselves.
 - That she enters and leaves each port as soon as she may, which decides what's counted as waiting
   and what as time in port.
-- Which rule the old timetable is said to break, and the leg and reason that are given for a refusal.
+- That a refusal names the first leg that can't be sailed, that the time in it is the soonest that
+  she could manage, and that a stay which is said to run past the year 9999 has to.
 - That the order of the windows and tides changes nothing.
 
 That the program doesn't crash or run out of memory isn't proved either.

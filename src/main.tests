@@ -41,9 +41,6 @@ test "a voyage that can't be sailed exits with 1, and says why" with scenarios {
       "3, to Seville",
       "the stay can't end before 2027-05-06 21:30 UTC, when no tide is left",
     )
-
-    expect run_changed("1200", "5000000000")
-      == refusal("3, to Seville", "the stay can't end before the year 10000, when no tide is left")
   })
 }
 
@@ -51,6 +48,7 @@ test "a stay that runs past the year 9999 isn't blamed on the tide" with scenari
   with_tool(() => {
     reason = "the stay would run past the year 9999"
     expect run_changed("480", "5000000000") == refusal("1, to Vigo", reason)
+    expect run_changed("1200", "5000000000") == refusal("3, to Seville", reason)
     expect run_changed(": 0", ": 5000000000") == refusal("4, to Funchal", reason)
   })
 }

@@ -6,13 +6,17 @@
 import ./frontier { Way, covers }
 import ./pricing { PricedLeg, PricedVoyage }
 import ./timetable { Passage, can_sail, end_of, fuel_of, is_unbeaten, is_valid, keeps_rules }
-import ./voyage { Port, first_within, is_in, is_off_tide }
+import ./voyage { Port, Time, any_time, first_within, is_in, is_off_tide }
 
 // No timetable gets past the port at the end of this leg.
 pub data Impossible { leg: Size, obstacle: Obstacle }
 
 // A time here is the soonest that any timetable could manage.
-pub type Obstacle = windows_miss_tides | too_late(landfall: Int) | no_tide(ready: Int)
+pub type Obstacle =
+  | windows_miss_tides
+  | too_late(landfall: Int)
+  | no_tide(ready: Time)
+  | past_calendar(ready: Int)
 
 spec fn lets_in(to: Port, time: Int) -> Bool {
   is_in(to.windows, time) and is_in(to.arrival_tides, time)
@@ -27,6 +31,7 @@ pub spec fn has_obstacle(to: Port, obstacle: Obstacle) -> Bool {
     }
     :no_tide(ready) => is_off_tide(to.departure_tides, ready)
       and every tide in to.departure_tides { tide.closes < ready }
+    :past_calendar(ready) => ready > any_time.closes
   }
 }
 
@@ -162,7 +167,9 @@ fn find_obstacle(landfalls: [Way], to: Port) -> Obstacle {
   if allowed.is_empty() { return :windows_miss_tides }
   soonest = landfalls.map(way => way.time).min() else panic("a ship has at least one speed")
   arrives = first_within(allowed, soonest) else return :too_late(soonest)
-  :no_tide(arrives + to.min_stay)
+  ready = arrives + to.min_stay
+  prove every tide in to.departure_tides { not can_call(to, soonest, tide.closes) }
+  if ready > any_time.closes { :past_calendar(ready) } else { :no_tide(ready) }
 }
 
 // The passage by which `way` follows from one of the departures.

@@ -56,7 +56,7 @@ test "a voyage can end in the last minute of the year 9999, but no later" {
   expect plan([open_leg(1000, deep_port(last_hour, min_stay: 59))])[0].leaves == any_time.closes
   expect plan([open_leg(1000, deep_port(last_hour, min_stay: 60))]) fails Impossible {
     leg: 0,
-    obstacle: :no_tide(any_time.closes + 1),
+    obstacle: :past_calendar(any_time.closes + 1),
   }
 }
 

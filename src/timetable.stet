@@ -1,6 +1,6 @@
 // A timetable has a passage for each leg. This module says what makes one valid.
 import ./pricing { Pace, PricedLeg, PricedVoyage }
-import ./voyage { is_in, is_off_tide, is_within }
+import ./voyage { any_time, is_in, is_off_tide, is_within }
 
 // One leg and the stay that follows it. The ship sails as soon as she departs, waits outside the
 // port until she arrives, and is in port until she leaves. These are Ints and not Times, since a
@@ -53,6 +53,7 @@ pub table Breach | message: Str {
   missed_window  | "misses every allowed window"
   short_stay     | "cuts the stay short"
   no_tide        | "has no tide to leave on"
+  past_calendar  | "runs past the year 9999"
   wrong_start    | "starts from the wrong time"
   wrong_pace     | "has a speed, a time or a fuel figure that the ship can't meet"
 }
@@ -67,6 +68,7 @@ spec fn commits(priced: PricedLeg, departs: Int, passage: Passage, breach: Breac
       not (is_in(to.windows, passage.arrives) and is_in(to.arrival_tides, passage.arrives))
     :short_stay => passage.leaves - passage.arrives < to.min_stay
     :no_tide => is_off_tide(to.departure_tides, passage.leaves)
+    :past_calendar => passage.leaves > any_time.closes
     :wrong_start => passage.departs != departs
     :wrong_pace =>
       not priced.paces.has(passage.pace) or passage.arrives - passage.departs < passage.pace.minutes
@@ -84,6 +86,7 @@ fn find_breach(priced: PricedLeg, departs: Int, passage: Passage) -> Breach? {
   if not is_within(to.windows, passage.arrives) { return :missed_window }
   if not is_within(to.arrival_tides, passage.arrives) { return :missed_window }
   if passage.leaves < passage.arrives + to.min_stay { return :short_stay }
+  if passage.leaves > any_time.closes { return :past_calendar }
   if not is_within(to.departure_tides, passage.leaves) { return :no_tide }
   none
 }
