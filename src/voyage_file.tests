@@ -75,6 +75,12 @@ test "a mistake is refused, with its place" {
   expect refusal(`"Bar"`, `" "`) == `"legs[0].to": can't be blank`
 }
 
+test "a whole minute that's outside the calendar is refused as that" {
+  outside = each("9999-12-31T23:59:00-05:00", "0000-01-01T00:00:00+01:00")
+  expect refusal("1970-01-01T18:00:00Z", outside)
+    == `"legs[1].windows[0].closes": must be in the years 0 to 9999, in UTC`
+}
+
 test "a damaged file is read or refused, and never panics" (position: u16, new_byte: u8?) {
   var source = copy sample.bytes
   at = Int(position) % source.size
