@@ -81,6 +81,37 @@ test "a whole minute that's outside the calendar is refused as that" {
     == `"legs[1].windows[0].closes": must be in the years 0 to 9999, in UTC`
 }
 
+type MinuteOfDay = Int where 0 <= it < 1440
+type Offset = Int where -1440 < it < 1440
+type Second = Int where 0 <= it < 60
+
+fn clock(minutes: Int) -> Text { "{(minutes / 60).zero_pad(2)}:{(minutes % 60).zero_pad(2)}" }
+
+test "a time is read exactly, or refused for a rule that it does break" (
+  minute: MinuteOfDay,
+  offset: Offset,
+  drawn_second: Second,
+) {
+  (date, midnight) = each(
+    ("0000-01-01", Int(any_time.opens)),
+    ("1969-12-31", -1440),
+    ("9999-12-31", any_time.closes - 1439),
+  )
+
+  second = each(0, drawn_second)
+  sign = if offset < 0 { "-" } else { "+" }
+  written = "{date}T{clock(minute)}:{second.zero_pad(2)}{sign}{clock(offset.abs())}"
+  departs = "1970-01-01T01:00:00+01:00"
+  utc = midnight + minute - offset
+  if utc < any_time.opens or utc > any_time.closes {
+    expect refusal(departs, written) == `"departs": must be in the years 0 to 9999, in UTC`
+  } else if second != 0 {
+    expect refusal(departs, written) == `"departs": must be a whole minute`
+  } else {
+    expect parse(sample.replace(departs, written)).departs == utc
+  }
+}
+
 test "a damaged file is read or refused, and never panics" (position: u16, new_byte: u8?) {
   var source = copy sample.bytes
   at = Int(position) % source.size
