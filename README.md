@@ -53,8 +53,9 @@ It's JSON, as in [examples/iberia.json](examples/iberia.json). An unknown field 
 | `tides` | Optional, in the same form. She enters and leaves only in these, so list enough to leave on |
 | `min_stay_minutes` | The shortest stay in that port |
 
-Times are whole minutes with an offset, such as `2027-05-01T17:00:00+01:00`. Knots (0.1 to 100) and
-nautical miles (0.1 to 25,000) have up to one decimal place, and tonnes (0.001 to 10,000) up to three.
+Times are whole minutes with an offset, such as `2027-05-01T17:00:00+01:00`, and in UTC they have to
+be in the years 0 to 9999. Knots (0.1 to 100) and nautical miles (0.1 to 25,000) have up to one
+decimal place, and tonnes (0.001 to 10,000) up to three.
 
 A cruise of 100 legs with windows a day wide takes under a second. Wider windows cost more: with all
 but the last open for the whole voyage, 100 legs took 21 seconds and 380 MB.

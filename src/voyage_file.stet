@@ -12,9 +12,10 @@ type Miles = Tenths where 0.1 <= it <= 25_000
 type Tonnes = Thousandths where 0.001 <= it <= 10_000
 type Name = Text where not it.is_blank(), "can't be blank"
 
-type WholeMinute = Moment
-  where it.micros() % 60_000_000 == 0 and time.min_millis <= it.ms() <= time.max_millis,
-    "must be a whole minute"
+type InCalendar = Moment
+  where time.min_millis <= it.ms() <= time.max_millis, "must be in the years 0 to 9999, in UTC"
+
+type WholeMinute = InCalendar where it.micros() % 60_000_000 == 0, "must be a whole minute"
 
 data VoyageEntry { ship: ShipEntry, from: Name, departs: WholeMinute, legs: LegEntries }
 type LegEntries = List<LegEntry> where not it.is_empty(), "can't be empty"
