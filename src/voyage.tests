@@ -31,3 +31,8 @@ test "an allowed window is where an arrival window meets a tide" {
   harbour = tidal_port([window(10, 50)], [window(0, 10), window(30, 70), window(51, 60)])
   expect harbour.allowed_windows() == [window(10, 10), window(30, 50)]
 }
+
+test "windows and tides that all overlap don't multiply" {
+  spans = List.filled_by(300, at => window(at, 1000 + at))
+  expect tidal_port(spans, spans).allowed_windows().size <= 600
+}

@@ -1,0 +1,33 @@
+#!/usr/bin/env python3
+"""Checks that a long list in the file doesn't cost the square of its length.
+
+Each run needs a second or two of processor time, where the square would take half a minute or more.
+"""
+import resource
+
+from report_check import date, file_of, run, window
+
+COUNT = 100_000
+CPU_SECONDS = 15
+
+# She takes an hour and 100 kg over each leg.
+SHIP = {"min_knots": 10, "max_knots": 10, "tonnes_per_day_at_max": 2.4}
+LEG = {"to": "Port", "miles": 10, "min_stay_minutes": 0}
+
+
+def check(legs, ends):
+    before = resource.getrusage(resource.RUSAGE_CHILDREN).ru_utime
+    result = run(file_of(SHIP, legs))
+    seconds = resource.getrusage(resource.RUSAGE_CHILDREN).ru_utime - before
+    assert (result.returncode, result.stderr) == (0, ""), result.stderr
+    assert f"It ends at {date(ends)}.\n\nNew fuel: {len(legs) / 10:.3f} t\n" in result.stdout
+    assert seconds < CPU_SECONDS, f"it took {seconds:.0f} s"
+
+
+def many_windows_and_tides():
+    windows = [window(10 * at, 10 * at + 5) for at in range(COUNT)]
+    tides = [window(10 * at + 3, 10 * at + 8) for at in reversed(range(COUNT))]
+    check([LEG | {"windows": windows, "tides": tides}], ends=63)
+
+
+many_windows_and_tides()
