@@ -1,6 +1,6 @@
 // These tests call the real C code.
 import ./pricing { Pace }
-import ./samples { Draft, cruise, deep_port, liner, open_leg, tidal_port, voyage_of, window }
+import ./samples { Draft, Small, cruise, deep_port, liner, open_leg, tidal_port, voyage_of, window }
 import ./voyage { DailyBurn, Distance, Port, SlowZone, any_time }
 
 test "half the speed burns a quarter of the fuel" {
@@ -146,6 +146,19 @@ test "the old timetable follows its rule when time is short" (drafts: [Draft; 3]
 }
 
 test "the old timetable follows its rule for any ship, date and port" (voyage: Voyage) {
+  expect old_timetable(voyage) == model_timetable(voyage)
+}
+
+fn windows_of(spans: [(Small, Small)]) -> List<Window> {
+  spans.map(((start, size)) => window(250 + 10 * start, 250 + 10 * (start + size)))
+}
+
+test "the old timetable follows its rule when many windows and tides overlap" (
+  windows: List<(Small, Small)>,
+  tides: List<(Small, Small)>,
+) {
+  to = tidal_port(windows_of(windows), windows_of(tides))
+  voyage = cruise([open_leg(each(800, 1000, 1200, 1500), to)])
   expect old_timetable(voyage) == model_timetable(voyage)
 }
 

@@ -104,6 +104,9 @@ pub fn Port.allowed_windows(self) -> List<Window> {
     is_in(result, time) == (is_in(@windows, time) and is_in(@arrival_tides, time))
   }
 
+  // However they overlap, they don't multiply.
+  claim result.size <= @windows.size + @arrival_tides.size
+
   var allowed = List<Window>()
   for window in @windows {
     for tide in @arrival_tides {
