@@ -98,6 +98,53 @@ pub fn first_within(windows: [Window], time: Int) -> Time? {
   first
 }
 
+spec fn is_inside(part: Window, windows: [Window]) -> Bool {
+  any window in windows { window.opens <= part.opens and part.closes <= window.closes }
+}
+
+// Wherever the window closes inside one of the others, an overlap holds all that the two share.
+spec fn has_closing_overlap(overlaps: [Window], window: Window, others: [Window]) -> Bool {
+  every other in others {
+    if other.opens <= window.closes <= other.closes {
+      any overlap in overlaps {
+        overlap.opens <= max(window.opens, other.opens) and overlap.closes == window.closes
+      }
+    }
+  }
+}
+
+// For each window, its longest overlap with one of the others that's still open when it closes.
+fn closing_overlaps(windows: [Window], others: [Window]) -> List<Window> {
+  claim result.size <= windows.size
+  claim every overlap in result { is_inside(overlap, windows) and is_inside(overlap, others) }
+  claim every window in windows { has_closing_overlap(result, window, others) }
+
+  by_closing = windows.sorted_by(window => window.closes)
+  by_opening = others.sorted_by(other => other.opens)
+  var overlaps = List<Window>(), next = 0
+  for at, window in by_closing {
+    invariant every done in 0..at { has_closing_overlap(overlaps, by_closing[done], others) }
+    invariant every passed in 0..next {
+      every later in at..by_closing.size { by_opening[passed].closes < by_closing[later].closes }
+    }
+
+    while next < by_opening.size and by_opening[next].closes < window.closes { next += 1 }
+
+    // Of the others that are still open, the next one opened first.
+    prove every other in others {
+      if other.closes >= window.closes {
+        next < by_opening.size and by_opening[next].opens <= other.opens
+      }
+    }
+
+    earliest_open = by_opening.get(next) else continue
+    opens = max(window.opens, earliest_open.opens)
+    if opens <= window.closes { overlaps.push(Window { opens, closes: window.closes }) }
+  }
+
+  overlaps
+}
+
 // When the ship may arrive: the times that are both in an arrival window and on a tide.
 pub fn Port.allowed_windows(self) -> List<Window> {
   claim every time: Int {
@@ -107,14 +154,7 @@ pub fn Port.allowed_windows(self) -> List<Window> {
   // However they overlap, they don't multiply.
   claim result.size <= @windows.size + @arrival_tides.size
 
-  var allowed = List<Window>()
-  for window in @windows {
-    for tide in @arrival_tides {
-      opens = max(window.opens, tide.opens)
-      closes = min(window.closes, tide.closes)
-      if opens <= closes { allowed.push(Window { opens, closes }) }
-    }
-  }
-
-  allowed
+  // An overlap ends when its tide does or when its window does. Of those that end together, only
+  // the longest matters, both to the search and to the old module, which takes the first to open.
+  closing_overlaps(@arrival_tides, @windows) + closing_overlaps(@windows, @arrival_tides)
 }
