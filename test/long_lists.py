@@ -30,4 +30,10 @@ def many_windows_and_tides():
     check([LEG | {"windows": windows, "tides": tides}], ends=63)
 
 
+def many_legs():
+    hours = range(1, 2 * COUNT + 1)
+    check([LEG | {"windows": [window(60 * hour, 60 * hour)]} for hour in hours], ends=60 * hours[-1])
+
+
 many_windows_and_tides()
+many_legs()
