@@ -1,5 +1,5 @@
 #!/usr/bin/env python3
-"""Checks that a long list in the file doesn't cost the square of its length.
+"""Checks that no list in the file costs the square of its length.
 
 Each run needs a second or two of processor time, where the square would take half a minute or more.
 """
@@ -15,25 +15,33 @@ SHIP = {"min_knots": 10, "max_knots": 10, "tonnes_per_day_at_max": 2.4}
 LEG = {"to": "Port", "miles": 10, "min_stay_minutes": 0}
 
 
-def check(legs, ends):
+def check(legs, ends, tonnes):
     before = resource.getrusage(resource.RUSAGE_CHILDREN).ru_utime
     result = run(file_of(SHIP, legs))
     seconds = resource.getrusage(resource.RUSAGE_CHILDREN).ru_utime - before
     assert (result.returncode, result.stderr) == (0, ""), result.stderr
-    assert f"It ends at {date(ends)}.\n\nNew fuel: {len(legs) / 10:.3f} t\n" in result.stdout
+    assert f"It ends at {date(ends)}.\n\nNew fuel: {tonnes:.3f} t\n" in result.stdout
     assert seconds < CPU_SECONDS, f"it took {seconds:.0f} s"
 
 
 def many_windows_and_tides():
     windows = [window(10 * at, 10 * at + 5) for at in range(COUNT)]
     tides = [window(10 * at + 3, 10 * at + 8) for at in reversed(range(COUNT))]
-    check([LEG | {"windows": windows, "tides": tides}], ends=63)
+    check([LEG | {"windows": windows, "tides": tides}], ends=63, tonnes=0.1)
 
 
 def many_legs():
     hours = range(1, 2 * COUNT + 1)
-    check([LEG | {"windows": [window(60 * hour, 60 * hour)]} for hour in hours], ends=60 * hours[-1])
+    legs = [LEG | {"windows": [window(60 * hour, 60 * hour)]} for hour in hours]
+    check(legs, ends=60 * len(legs), tonnes=len(legs) / 10)
+
+
+def many_slow_zones():
+    zones = [{"name": "Zone", "miles": 0.1, "max_knots": 10}] * (2 * COUNT)
+    leg = LEG | {"miles": len(zones) / 10, "slow_zones": zones, "windows": [window(0, len(zones))]}
+    check([leg], ends=len(zones), tonnes=len(zones) / 1000)
 
 
 many_windows_and_tides()
 many_legs()
+many_slow_zones()
