@@ -194,20 +194,20 @@ fn trace_back(voyage: PricedVoyage, frontiers: [List<Way>], last: Size) -> List<
   claim fuel_of(result) == frontiers[voyage.legs.size][last].fuel
   claim end_of(voyage.departs, result) == frontiers[voyage.legs.size][last].time
 
-  var passages = List<Passage>(), position = last
+  var backward = List<Passage>(), position = last
   for at in reverse 0..voyage.legs.size {
-    invariant can_sail(voyage.legs[at..], frontiers[at][position].time, passages)
-    invariant frontiers[at][position].fuel + fuel_of(passages)
+    invariant can_sail(voyage.legs[at..], frontiers[at][position].time, backward.reversed())
+    invariant frontiers[at][position].fuel + fuel_of(backward.reversed())
       == frontiers[voyage.legs.size][last].fuel
-    invariant end_of(frontiers[at][position].time, passages)
+    invariant end_of(frontiers[at][position].time, backward.reversed())
       == frontiers[voyage.legs.size][last].time
 
     way = frontiers[at + 1][position]
-    passages.insert(0, passage_of(frontiers[at], voyage.legs[at], way))
+    backward.push(passage_of(frontiers[at], voyage.legs[at], way))
     position = way.previous
   }
 
-  passages
+  backward.reversed()
 }
 
 pub fn cheapest_timetable(voyage: PricedVoyage) -> List<Passage> {
