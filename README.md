@@ -79,8 +79,8 @@ For any voyage once it's been read, whatever figures the C module returns, and f
   valid exactly when it keeps the same rules, and otherwise its first bad leg is the one named,
   with a rule that this leg does break.
 - The command plans the voyage that it read, and hands that plan to the code that lays out the
-  report. Apart from `--help`, it exits with 0 only once that report is written, and it exits with 1
-  only if the voyage was refused.
+  report. It then exits with 0 if the report was written, with 3 if that failed, and with 1 if the
+  voyage was refused. Apart from `--help`, nothing else gives 0 or 1.
 
 So the proofs begin after the file has been turned into a voyage, and end before the plan is turned
 into text. They don't look inside the C module.

@@ -29,8 +29,13 @@ fn main() -> u8 {
   }
 
   // `--help` ends the program inside `cli.read`, so it isn't a result of 0 here.
-  claim if result == 0 { io.write_stdout returned _ }
-  claim if result == 1 { compare failed _ }
+  claim (result == 0) == (io.write_stdout returned _)
+  claim (result == 1) == (compare failed _)
+
+  // A voyage that was read is always planned, and only lost output keeps its plan from the ship.
+  claim after voyage_file.parse(_) returned _ { compare called }
+  claim after compare(_) returned _ { io.write_stdout called }
+  claim (result == 3) == (io.write_stdout failed _)
 
   options = cli.read<Options>("steady-speeds") catch e { return cli.report(e) }
   voyage = voyage_file.parse(io.reader_or_stdin(options.file?.path()).read_all()) catch e {
