@@ -64,10 +64,10 @@ but the last open for the whole voyage, 100 legs took 21 seconds and 380 MB.
 For any voyage once it's been read, whatever figures the C module returns, and for runs that finish:
 - Every arrival is in one of its port's windows. A tidal port is entered on a tide, and left on one
   unless it's the last.
-- No stay is shorter than its minimum.
+- No stay is shorter than its minimum, and no wait is negative.
 - Each leg's speed is in the ship's range, and the leg has the time that its miles take at that
   speed, keeping to each slow zone's limit.
-- Sailing, waiting and port minutes add up exactly to the voyage.
+- Sailing, waiting and port minutes add up exactly to the voyage, and each total is that of the legs.
 - No valid timetable burns less, among those with one speed for each leg in tenths of a knot. So the
   new total never exceeds a valid old one's. Of those that burn the same, none ends sooner.
 - A voyage is refused only if no such speeds and times can sail it by the end of the year 9999.

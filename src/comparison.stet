@@ -3,7 +3,8 @@ import ./orders { Order, as_timetable, can_be_sailed_by }
 import ./pricing { PricedVoyage, has_estimated_fuel, is_same_voyage, price }
 import ./search { Impossible, cheapest_timetable, has_obstacle }
 import ./shore { is_old_modules, old_timetable }
-import ./timetable { Fault, Passage, Totals, first_fault, fuel_of, is_unbeaten, is_valid, totals }
+import ./timetable { Fault, Passage, Totals, first_fault, totals }
+import ./timetable { has_sailing_and_stays, fuel_of, is_unbeaten, is_valid }
 import ./voyage { Voyage }
 
 pub type Comparison {
@@ -25,6 +26,9 @@ pub type Comparison {
   claim if @new_passages.last() is some(last) {
     @new_totals.sailing + @new_totals.waiting + @new_totals.in_port == last.leaves - @voyage.departs
   }
+
+  // Each is the total of its own kind of minute, so none can make up for another.
+  claim has_sailing_and_stays(@new_totals, @new_passages)
 
 pub fn compare(asked: Voyage) -> Comparison {
   // Comparison's claims are about its own fields. These tie them to what was asked, and to what the
@@ -62,6 +66,13 @@ pub fn compare(asked: Voyage) -> Comparison {
         } else {
           result.new_passages[at - 1].arrives + asked.legs[at - 1].to.min_stay
         }
+    }
+  }
+
+  // The stay that's shown is never short, even in the last port, and the wait is never negative.
+  claim if succeeds {
+    every at, passage in result.new_passages {
+      passage.stay() >= asked.legs[at].to.min_stay and passage.waiting() >= 0
     }
   }
 

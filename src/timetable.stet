@@ -120,6 +120,12 @@ pub fn first_fault(voyage: PricedVoyage, passages: [Passage]) -> Fault? {
 
 pub data Totals { sailing: Int, waiting: Int, in_port: Int, fuel: Int }
 
+// Waiting is what's left, since the three add up to the voyage.
+pub spec fn has_sailing_and_stays(sums: Totals, passages: [Passage]) -> Bool {
+  sums.sailing == passages.sum(passage => passage.pace.minutes)
+    and sums.in_port == passages.sum(passage => passage.leaves - passage.arrives)
+}
+
 spec fn are_unbroken(passages: [Passage]) -> Bool {
   every at in 1..passages.size { passages[at].departs == passages[at - 1].leaves }
 }
@@ -135,7 +141,7 @@ proof fn minutes_add_up(passages: [Passage]) {
 }
 
 pub fn totals(passages: [Passage]) -> Totals {
-  claim result.fuel == fuel_of(passages)
+  claim result.fuel == fuel_of(passages) and has_sailing_and_stays(result, passages)
 
   // If each passage starts when the last one ends, every minute is counted once.
   claim if passages.size > 0 and are_unbroken(passages) {

@@ -41,6 +41,7 @@ pub data Voyage { ship: Ship, from: Text, departs: Time, legs: List<Leg> }
 // A zone's limit holds even if it's below the ship's lowest speed at sea.
 pub fn SlowZone.speed(self, leg_speed: Speed) -> Speed {
   claim result <= @limit and result <= leg_speed
+  claim result == @limit or result == leg_speed  // Nothing else holds her back.
 
   min(leg_speed, @limit)
 }
