@@ -7,6 +7,11 @@
 - **Should the hotel load count?** The spec's estimator goes by speed, so fuel is for propulsion
   alone, and waiting or lying in port burns none. So the plan tends to reach the last port as late
   as its window allows, which is later than the old timetable does.
+- **Should a leg's time be rounded once, and not for each slow zone?** The old module rounds each
+  part up, and the plan does too, so that the two can be compared. A zone can then cost up to a minute
+  even if it doesn't slow her. At 20 knots she makes 10 miles in 30 minutes, but if 0.1 of them are in
+  a 25-knot zone it counts as 31, and a window that closes at 30 is refused. Rounding once would mean
+  changing the old module too, and so the old figures.
 
 ## Rules that must always hold
 1. We never arrive outside a port's window, and never enter or leave a tidal port off the tide.

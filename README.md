@@ -33,7 +33,7 @@ Saved: 27.445 t (9.1%)
 ```
 With no file, or with `-`, it reads standard input. It exits with 1 if no timetable can keep the
 rules, and says which leg and why. It exits with 2 for a mistake in the command line or the file,
-and with 3 if the output was lost.
+or if main.foreign is missing, and with 3 if the report couldn't be written.
 
 The old timetable may not be valid: dawdling to the middle of one window can miss the next. Then its
 total is still shown, with the first rule that it breaks, and it may be lower than the new one.
@@ -58,7 +58,9 @@ be in the years 0 to 9999. Knots (0.1 to 100) and nautical miles (0.1 to 25,000)
 decimal place, and tonnes (0.001 to 10,000) up to three.
 
 A cruise of 100 legs with windows a day wide takes under a second. Wider windows cost more: with all
-but the last open for the whole voyage, 100 legs took 21 seconds and 380 MB.
+but the last open for the whole voyage, 100 legs took 21 seconds and 380 MB. The cost then grows with
+at least the square of the legs, and with the range of speeds. Eight legs of about 20,000 miles, for
+a ship that can do 0.1 to 100 knots, took 8 seconds.
 
 ## What's proved
 For any voyage once it's been read, whatever figures the C module returns, and for runs that finish:
@@ -66,7 +68,8 @@ For any voyage once it's been read, whatever figures the C module returns, and f
   unless it's the last.
 - No stay is shorter than its minimum, and no wait is negative.
 - Each leg's speed is in the ship's range, and the leg has the time that its miles take at that
-  speed, keeping to each slow zone's limit.
+  speed, keeping to each slow zone's limit. Here and below, that time is the open water's and each
+  slow zone's, each rounded up to a whole minute.
 - Sailing, waiting and port minutes add up exactly to the voyage, and each total is that of the legs.
 - No valid timetable burns less, among those with one speed for each leg in tenths of a knot. So the
   new total never exceeds a valid old one's. Of those that burn the same, none ends sooner.
@@ -89,7 +92,8 @@ into text. They don't look inside the C module.
 
 **Only tested:**
 - The C module. The estimator is compared with the cube law, and the scheduler's speeds and times
-  with a plain version of the rule in NOTES.md, on drawn legs and voyages.
+  with a plain version of the rule in NOTES.md, on drawn legs and voyages. The windows that the
+  scheduler is given are proved to hold the right minutes, but which one it aims for is only tested.
 - Reading the file, including that the last port needs no tide to leave, and printing the report.
   Scripts work out every printed figure from the file, for 1,000 drawn voyages and three large ones.
   For the drawn ones they also find the least fuel and the soonest end by themselves.
@@ -98,6 +102,7 @@ into text. They don't look inside the C module.
 - That a refusal names the first leg that can't be sailed, that the time in it is the soonest that
   she could manage, and that a stay which is said to run past the year 9999 has to.
 - That the order of the windows and tides changes nothing.
+- That with only one speed to choose, 100,000 windows, tides, slow zones or legs take a few seconds.
 
 That the program doesn't crash or run out of memory isn't proved either.
 
