@@ -168,6 +168,8 @@ fn find_obstacle(landfalls: [Way], to: Port) -> Obstacle {
   soonest = landfalls.map(way => way.time).min() else panic("a ship has at least one speed")
   arrives = first_within(allowed, soonest) else return :too_late(soonest)
   ready = arrives + to.min_stay
+
+  // If a tide closed after she was ready, she could have left on it.
   prove every tide in to.departure_tides { not can_call(to, soonest, tide.closes) }
   if ready > any_time.closes { :past_calendar(ready) } else { :no_tide(ready) }
 }
