@@ -1,17 +1,7 @@
 # Notes
 
 ## Open questions about the spec
-- **Does a tide hold a ship in port, as well as outside it?** The spec only speaks of arrivals. A
-  ship that needs the tide to get in needs it to get out, so here she also leaves on a tide, and her
-  stay grows until there is one. A limit on arriving alone can be written as arrival windows.
-- **Should the hotel load count?** The spec's estimator goes by speed, so fuel is for propulsion
-  alone, and waiting or lying in port burns none. So the plan tends to reach the last port as late
-  as its window allows, which is later than the old timetable does.
-- **Should a leg's time be rounded once, and not for each slow zone?** The old module rounds each
-  part up, and the plan does too, so that the two can be compared. A zone can then cost up to a minute
-  even if it doesn't slow her. At 20 knots she makes 10 miles in 30 minutes, but if 0.1 of them are in
-  a 25-knot zone it counts as 31, and a window that closes at 30 is refused. Rounding once would mean
-  changing the old module too, and so the old figures.
+None.
 
 ## Rules that must always hold
 1. We never arrive outside a port's window, and never enter or leave a tidal port off the tide.
@@ -20,7 +10,9 @@
 4. The new timetable never burns more fuel than a valid old one, by the same estimator.
 5. We can sail what we're given: every leg has the time that its miles take, without going faster
    than the ship or a slow zone allows.
-6. A voyage that can be sailed is never refused.
+6. A voyage that can be sailed within its bookings is never refused.
+7. Every call's arrival and departure keep to one and the same booking, and it's the one that the
+   list of calls names.
 
 ## Other rules
 - A leg has one speed, in tenths of a knot. In a slow zone the ship sails at that or at the limit,
@@ -28,14 +20,34 @@
 - A leg that's all slow zone is shown at the highest speed that's really sailed on it.
 - The open water and each slow zone are each rounded up to a whole minute, and to the nearest
   kilogram of fuel.
-- A day's burn goes with the cube of the speed.
-- Both ends of a window or a tide are inside it. They may be listed in any order, and may overlap.
-- A ship that's early waits outside the port. One that's held by the tide is counted as in port.
-- The voyage ends when the last port's minimum stay does. She needs no tide to leave that port.
-- Of the timetables that burn the least, one that ends soonest is chosen.
+- A day's burn goes with the cube of the speed. The hotel load isn't counted, so waiting and lying in
+  port burn nothing.
+- Both ends of a window or a tide are inside it, and so are `leave_from` and `leave_by`. Bookings and
+  tides may be listed in any order, and may overlap.
+- A `leave_by` before its booking's `opens` or `leave_from` is a mistake in the file. A booking that's
+  only too short to use is passed over.
+- A ship that's early waits outside the port. One that's held by the tide or by `leave_from` is counted
+  as in port.
+- The voyage ends when she leaves the last port, which her booking there has to allow. She needs no
+  tide for that.
+- Of the timetables that burn the least, one that ends soonest is chosen. The search is exact, even
+  where that's slow.
+- At her chosen speed she takes the booking that lets her leave soonest, even if she waits outside for
+  it. On a tie she takes the one that lets her enter soonest, and then the first listed.
+- A leg is refused with "no booking that she can reach lets her leave" only if it could be sailed but
+  for its own `leave_from` and `leave_by`.
 - The old module is given the windows already cut down to the tides. It aims for the middle of the
   first that it can reach, at the lowest speed that gets there. If the middle is too soon, or no
   window is left, it sails flat out.
 - For the old module, the first window is the first to open, and of those the first to close. A middle
   that falls between two minutes is the earlier one.
+- The old module takes no notice of `leave_from` and `leave_by`. From its arrival, she leaves at the
+  first minute that the stay, the tide and any booking that holds that arrival allow. A booking holds
+  an arrival from `opens` to `closes`, even one that's off the tide.
+- If there's no such minute, she leaves on the first tide after her stay, or with no tide left when
+  the stay ends, and the old timetable isn't valid. The reason is "can't leave within its booking"
+  only if no other fits that leg.
+- The list of calls shows an arrival at the offset of its booking's `opens`, and a departure at that of
+  its `leave_from`, or else `leave_by`, or else `opens`. A time that this would put outside the years
+  0 to 9999 is shown at +00:00.
 - A voyage has to end by the year 9999.
