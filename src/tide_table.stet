@@ -1,0 +1,39 @@
+// A port's tides in order, so that each of many bookings can find its tide quickly.
+import ./voyage { Time, Window, is_in }
+
+// A tide that's inside another is left out, so they close in the order that they open.
+pub type TideTable { tides: List<Window> }
+  claim are_in_order(@tides)
+
+spec fn are_in_order(tides: [Window]) -> Bool {
+  every later in 0..tides.size {
+    every at in 0..later {
+      tides[at].opens <= tides[later].opens and tides[at].closes <= tides[later].closes
+    }
+  }
+}
+
+pub spec fn TideTable.holds(self, time: Int) -> Bool { is_in(@tides, time) }
+
+pub fn TideTable.new(listed: [Window]) -> TideTable {
+  claim every time: Int { result.holds(time) == is_in(listed, time) }
+
+  var tides = List<Window>()
+  for tide in listed.sorted_by(tide => tide.opens) {
+    if tides.last() is some(last) and tide.closes <= last.closes { continue }
+    tides.push(tide)
+  }
+
+  TideTable { tides }
+}
+
+// The first minute from `time` on that's on a tide.
+pub fn TideTable.first_from(self, time: Int) -> Time? {
+  claim if result is some(first) { time <= first and @holds(first) }
+  claim every later: Int {
+    if time <= later and @holds(later) { result is some(first) and first <= later }
+  }
+
+  next = try @tides.get(@tides.partition_point(tide => tide.closes < time))
+  Time(max(next.opens, time))
+}
