@@ -51,7 +51,7 @@ pub fn compare(asked: Voyage) -> Comparison {
   claim if succeeds {
     every at, passage in result.new_passages {
       to = asked.legs[at].to
-      to.windows.any(window => window.opens <= passage.arrives <= window.closes)
+      to.bookings.any(booking => booking.arrival.opens <= passage.arrives <= booking.arrival.closes)
         and to.arrival_tides.any(tide => tide.opens <= passage.arrives <= tide.closes)
         and to.departure_tides.any(tide => tide.opens <= passage.leaves <= tide.closes)
     }

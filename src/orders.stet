@@ -2,7 +2,7 @@
 // paces or fuel, and doesn't use `is_valid`, so that a mistake there can't hide a wrong refusal.
 import ./pricing { PricedVoyage, is_same_voyage }
 import ./timetable { Passage, is_valid }
-import ./voyage { Leg, Ship, Speed, Time, Voyage, is_in }
+import ./voyage { Leg, Ship, Speed, Time, Voyage, is_in, keeps_to_one }
 
 // What a master is told for one leg.
 pub data Order { speed: Speed, departs: Time, arrives: Time, leaves: Time }
@@ -11,7 +11,7 @@ spec fn can_obey(ship: Ship, leg: Leg, order: Order) -> Bool {
   ship.min_speed <= order.speed <= ship.max_speed
     and order.arrives - order.departs >= leg.sailing_minutes(order.speed)
     and order.leaves - order.arrives >= leg.to.min_stay
-    and is_in(leg.to.windows, order.arrives)
+    and keeps_to_one(leg.to.bookings, order.arrives, order.leaves)
     and is_in(leg.to.arrival_tides, order.arrives)
     and is_in(leg.to.departure_tides, order.leaves)
 }

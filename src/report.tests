@@ -62,7 +62,7 @@ test "the order of windows and tides changes nothing that's printed" (drafts: [D
 
   var reversed = copy asked
   for edit leg in reversed.legs {
-    leg.to.windows.reverse()
+    leg.to.bookings.reverse()
     leg.to.arrival_tides.reverse()
     leg.to.departure_tides.reverse()
   }

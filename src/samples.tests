@@ -1,17 +1,34 @@
 // Ships, ports and legs that the tests share.
-import ./voyage { Distance, Leg, Minutes, Port, Ship, SlowZone, Time, Voyage, Window, any_time }
+import ./voyage { Booking, Distance, Leg, Minutes, Port, Ship, SlowZone, Time, Voyage, Window }
+import ./voyage { any_time }
 
 // She sails at 8 to 20 knots, and burns 96 tonnes a day, or 4 an hour, at 20.
 pub const liner = Ship { min_speed: 80, max_speed: 200, burn_at_max_speed: 96_000 }
 
 pub fn window(opens: Time, closes: Time) -> Window { Window { opens, closes } }
 
+pub fn booking(
+  arrival: Window,
+  leave_from: Time = any_time.opens,
+  leave_by: Time = any_time.closes,
+) -> Booking {
+  Booking { arrival, departure: window(leave_from, leave_by) }
+}
+
 pub fn deep_port(windows: [Window], min_stay: Minutes = 0) -> Port {
   tidal_port(windows, [any_time], min_stay)
 }
 
 pub fn tidal_port(windows: [Window], tides: [Window], min_stay: Minutes = 0) -> Port {
-  Port { name: "Port", windows, arrival_tides: tides, departure_tides: tides, min_stay }
+  booked_port(windows.map(arrival => booking(arrival)), min_stay, tides)
+}
+
+pub fn booked_port(
+  bookings: [Booking],
+  min_stay: Minutes = 0,
+  tides: [Window] = [any_time],
+) -> Port {
+  Port { name: "Port", bookings, arrival_tides: tides, departure_tides: tides, min_stay }
 }
 
 pub fn open_leg(distance: Distance, take to: Port) -> Leg {

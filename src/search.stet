@@ -6,7 +6,7 @@
 import ./frontier { Way, covers }
 import ./pricing { PricedLeg, PricedVoyage }
 import ./timetable { Passage, can_sail, end_of, fuel_of, is_unbeaten, is_valid, keeps_rules }
-import ./voyage { Port, Time, any_time, first_within, is_in, is_off_tide }
+import ./voyage { Port, Time, any_time, first_within, is_booked, is_in, is_off_tide }
 
 // No timetable gets past the port at the end of this leg.
 pub data Impossible { leg: Size, obstacle: Obstacle }
@@ -19,7 +19,7 @@ pub type Obstacle =
   | past_calendar(ready: Int)
 
 spec fn lets_in(to: Port, time: Int) -> Bool {
-  is_in(to.windows, time) and is_in(to.arrival_tides, time)
+  is_booked(to.bookings, time) and is_in(to.arrival_tides, time)
 }
 
 // What the user is told is true of the port.
@@ -51,7 +51,7 @@ spec fn is_landfall(departures: [Way], priced: PricedLeg, way: Way) -> Bool {
 spec fn can_call(to: Port, landfall: Int, leaves: Int) -> Bool {
   is_in(to.departure_tides, leaves) and any arrives: Int {
     landfall <= arrives <= leaves - to.min_stay
-      and is_in(to.windows, arrives)
+      and is_booked(to.bookings, arrives)
       and is_in(to.arrival_tides, arrives)
   }
 }

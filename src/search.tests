@@ -84,7 +84,8 @@ fn model_best(voyage: PricedVoyage) -> (Int, Int)? {
     for departs, fuel in leaving {
       for pace in priced.paces {
         for minute in departs + pace.minutes..horizon {
-          if model_allows(to.windows, minute) and model_allows(to.arrival_tides, minute) {
+          if model_allows(to.bookings.map(booked => booked.arrival), minute)
+              and model_allows(to.arrival_tides, minute) {
             keep_least(edit arriving, minute, fuel + pace.fuel)
           }
         }

@@ -101,7 +101,7 @@ fn model_minutes(leg: Leg, speed: Int) -> Int {
 fn model_passage(ship: Ship, leg: Leg, departs: Int) -> Passage {
   soonest = departs + model_minutes(leg, ship.max_speed)
   var reachable = List<(Int, Int)>()
-  for arrival in leg.to.windows {
+  for arrival in leg.to.bookings.map(booked => booked.arrival) {
     for tide in leg.to.arrival_tides {
       (opens, closes) = (max(arrival.opens, tide.opens), min(arrival.closes, tide.closes))
       if max(opens, soonest) <= closes { reachable.push((opens, closes)) }

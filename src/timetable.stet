@@ -1,6 +1,6 @@
 // A timetable has a passage for each leg. This module says what makes one valid.
 import ./pricing { Pace, PricedLeg, PricedVoyage }
-import ./voyage { any_time, is_in, is_off_tide, is_within }
+import ./voyage { any_time, is_booked, is_in, is_off_tide, is_within, keeps_to_one }
 
 // One leg and the stay that follows it. The ship sails as soon as she departs, waits outside the
 // port until she arrives, and is in port until she leaves. These are Ints and not Times, since a
@@ -13,7 +13,7 @@ pub fn Passage.stay(self) -> Int { @leaves - @arrives }
 pub spec fn keeps_rules(priced: PricedLeg, passage: Passage) -> Bool {
   priced.paces.has(passage.pace)
     and passage.departs + passage.pace.minutes <= passage.arrives
-    and is_in(priced.leg.to.windows, passage.arrives)
+    and keeps_to_one(priced.leg.to.bookings, passage.arrives, passage.leaves)
     and is_in(priced.leg.to.arrival_tides, passage.arrives)
     and passage.leaves - passage.arrives >= priced.leg.to.min_stay
     and is_in(priced.leg.to.departure_tides, passage.leaves)
@@ -54,6 +54,7 @@ pub table Breach | message: Str {
   short_stay     | "cuts the stay short"
   no_tide        | "has no tide to leave on"
   past_calendar  | "runs past the year 9999"
+  off_booking    | "can't leave within its booking"
   wrong_start    | "starts from the wrong time"
   wrong_pace     | "has a speed, a time or a fuel figure that the ship can't meet"
 }
@@ -65,10 +66,16 @@ spec fn commits(priced: PricedLeg, departs: Int, passage: Passage, breach: Breac
   to = priced.leg.to
   match breach {
     :missed_window =>
-      not (is_in(to.windows, passage.arrives) and is_in(to.arrival_tides, passage.arrives))
+      not (is_booked(to.bookings, passage.arrives) and is_in(to.arrival_tides, passage.arrives))
     :short_stay => passage.leaves - passage.arrives < to.min_stay
     :no_tide => is_off_tide(to.departure_tides, passage.leaves)
     :past_calendar => passage.leaves > any_time.closes
+    // This is only said of a call that breaks no other rule.
+    :off_booking => not keeps_to_one(to.bookings, passage.arrives, passage.leaves)
+      and is_booked(to.bookings, passage.arrives)
+      and is_in(to.arrival_tides, passage.arrives)
+      and passage.leaves - passage.arrives >= to.min_stay
+      and is_in(to.departure_tides, passage.leaves)
     :wrong_start => passage.departs != departs
     :wrong_pace =>
       not priced.paces.has(passage.pace) or passage.arrives - passage.departs < passage.pace.minutes
@@ -83,11 +90,12 @@ fn find_breach(priced: PricedLeg, departs: Int, passage: Passage) -> Breach? {
   if passage.departs != departs { return :wrong_start }
   if not priced.paces.has(passage.pace) { return :wrong_pace }
   if passage.departs + passage.pace.minutes > passage.arrives { return :wrong_pace }
-  if not is_within(to.windows, passage.arrives) { return :missed_window }
+  if not to.bookings.any(booking => booking.arrival.has(passage.arrives)) { return :missed_window }
   if not is_within(to.arrival_tides, passage.arrives) { return :missed_window }
   if passage.leaves < passage.arrives + to.min_stay { return :short_stay }
   if passage.leaves > any_time.closes { return :past_calendar }
   if not is_within(to.departure_tides, passage.leaves) { return :no_tide }
+  if to.find_booking(passage.arrives, passage.leaves) is none { return :off_booking }
   none
 }
 

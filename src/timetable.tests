@@ -1,5 +1,5 @@
 import ./pricing { price }
-import ./samples { cruise, deep_port, open_leg, tidal_port, window }
+import ./samples { booked_port, booking, cruise, deep_port, open_leg, tidal_port, window }
 
 fn two_legs() -> PricedVoyage {
   tidal = tidal_port([window(600, 700)], [window(500, 650), window(750, 900)], min_stay: 120)
@@ -34,4 +34,23 @@ test "each broken rule is found" {
 test "a leg has to start when the last stay ends" {
   expect first_fault(two_legs(), [first, Passage { ..second, departs: 759 }])
     == Fault { leg: 1, breach: :wrong_start }
+}
+
+fn breach_in_booked_port(arrives: Int, leaves: Int) -> Breach? {
+  bookings = [booking(window(600, 700), 800, 900), booking(window(650, 750), 1000, 1100)]
+  to = booked_port(bookings, min_stay: 120, tides: [window(0, 1200)])
+  first_fault(price(cruise([open_leg(1000, to)])), [Passage { ..first, arrives, leaves }])?.breach
+}
+
+test "a call keeps to one booking, and can't mix two that overlap" {
+  expect breach_in_booked_port(600, each(800, 900)) is none
+  expect breach_in_booked_port(650, each(800, 1000, 1100)) is none
+  expect breach_in_booked_port(600, each(799, 901, 1000)) == :off_booking
+  expect breach_in_booked_port(701, 900) == :off_booking
+}
+
+test "the booking is only blamed if no other rule is broken" {
+  expect breach_in_booked_port(751, 950) == :missed_window
+  expect breach_in_booked_port(600, 719) == :short_stay
+  expect breach_in_booked_port(600, 1201) == :no_tide
 }

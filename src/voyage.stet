@@ -22,12 +22,16 @@ pub data Window { opens: Time, closes: Time } where opens <= closes
 
 pub const any_time = Window { opens: earliest, closes: latest }
 
+// She may enter in `arrival`, and then has to leave in `departure`. Where a booking sets no limit
+// on leaving, `departure` runs to that end of the calendar.
+pub data Booking { arrival: Window, departure: Window }
+
 pub data SlowZone { name: Text, distance: Distance, limit: Speed }
 
-// Windows may come in any order, and may overlap. A port with no tide has `any_time` as its tides.
+// Bookings and tides may be in any order, and may overlap. A port with no tide has `any_time`.
 pub data Port {
   name: Text,
-  windows: List<Window>,
+  bookings: List<Booking>,
   arrival_tides: List<Window>,
   departure_tides: List<Window>,
   min_stay: Minutes,
@@ -79,6 +83,34 @@ pub fn is_within(windows: [Window], time: Int) -> Bool {
   claim result == is_in(windows, time)
 
   windows.any(window => window.opens <= time <= window.closes)
+}
+
+pub fn Window.has(self, time: Int) -> Bool { @opens <= time <= @closes }
+
+// Some booking takes an arrival at this time, whether or not it would let her leave.
+pub spec fn is_booked(bookings: [Booking], time: Int) -> Bool {
+  any booking in bookings { booking.arrival.opens <= time <= booking.arrival.closes }
+}
+
+pub spec fn keeps_to(booking: Booking, arrives: Int, leaves: Int) -> Bool {
+  booking.arrival.opens <= arrives <= booking.arrival.closes
+    and booking.departure.opens <= leaves <= booking.departure.closes
+}
+
+pub spec fn keeps_to_one(bookings: [Booking], arrives: Int, leaves: Int) -> Bool {
+  any booking in bookings { keeps_to(booking, arrives, leaves) }
+}
+
+// The position of the first booking that both times keep to.
+pub fn Port.find_booking(self, arrives: Int, leaves: Int) -> Size? {
+  claim (result is not none) == keeps_to_one(@bookings, arrives, leaves)
+  claim if result is some(at) {
+    at < @bookings.size
+      and keeps_to(@bookings[at], arrives, leaves)
+      and every earlier in 0..at { not keeps_to(@bookings[earlier], arrives, leaves) }
+  }
+
+  @bookings.find_where(booking => booking.arrival.has(arrives) and booking.departure.has(leaves))
 }
 
 // The first minute from `time` on that's inside one of the windows.
@@ -146,16 +178,18 @@ fn closing_overlaps(windows: [Window], others: [Window]) -> List<Window> {
   overlaps
 }
 
-// When the ship may arrive: the times that are both in an arrival window and on a tide.
+// When the ship may arrive: the times that are both in a booking's arrival window and on a tide.
 pub fn Port.allowed_windows(self) -> List<Window> {
   claim every time: Int {
-    is_in(result, time) == (is_in(@windows, time) and is_in(@arrival_tides, time))
+    is_in(result, time) == (is_booked(@bookings, time) and is_in(@arrival_tides, time))
   }
 
   // However they overlap, they don't multiply.
-  claim result.size <= @windows.size + @arrival_tides.size
+  claim result.size <= @bookings.size + @arrival_tides.size
+
+  windows = @bookings.map(booking => booking.arrival)
 
   // An overlap ends when its tide does or when its window does. Of those that end together, only
   // the longest matters, both to the search and to the old module, which takes the first to open.
-  closing_overlaps(@arrival_tides, @windows) + closing_overlaps(@windows, @arrival_tides)
+  closing_overlaps(@arrival_tides, windows) + closing_overlaps(windows, @arrival_tides)
 }

@@ -2,7 +2,7 @@
 import json { Json }
 import time
 import ./voyage { DailyBurn, Distance, Leg, Minutes, Port, Ship, SlowZone, Speed, Time, Voyage }
-import ./voyage { Window, any_time }
+import ./voyage { Booking, Window, any_time }
 
 type Tenths = Decimal(1)
 type Thousandths = Decimal(3)
@@ -57,7 +57,7 @@ fn leg_of(entry: LegEntry, is_last: Bool) -> Leg {
   tides: List<Window> = if entry.tides is some(listed) { windows_of(listed) } else { [any_time] }
   to = Port {
     name: entry.to,
-    windows: windows_of(entry.windows),
+    bookings: windows_of(entry.windows).map(arrival => Booking { arrival, departure: any_time }),
     arrival_tides: tides,
     // The voyage ends in the last port, so she needs no tide to leave it.
     departure_tides: if is_last { [any_time] } else { tides },

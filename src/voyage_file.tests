@@ -1,4 +1,4 @@
-import ./samples { liner, window }
+import ./samples { booking, liner, window }
 
 const sample = """
   \{
@@ -33,7 +33,7 @@ test "a voyage is read into whole units" {
     slow_zones: [SlowZone { name: "Sound", distance: 100, limit: 65 }],
     to: Port {
       name: "Bar",
-      windows: [window(480, 720)],
+      bookings: [booking(window(480, 720))],
       arrival_tides: [window(540, 660)],
       departure_tides: [window(540, 660)],
       min_stay: 30,
