@@ -1,6 +1,6 @@
 // When a ship that's off a port enters it and leaves it again.
 import ./tide_table { TideTable }
-import ./voyage { Minutes, Port, Time, is_in, keeps_to, keeps_to_one }
+import ./voyage { Booking, Minutes, Port, Time, is_in, keeps_to, keeps_to_one }
 
 pub data Call { arrives: Time, leaves: Time }
 
@@ -27,6 +27,10 @@ pub spec fn is_soonest_call(to: Port, landfall: Int, arrives: Int, leaves: Int) 
   }
 }
 
+pub spec fn is_shut_out(to: Port, landfall: Int) -> Bool {
+  every call: Call { not can_call(to, landfall, call.arrives, call.leaves) }
+}
+
 data Tides { arrival: TideTable, departure: TideTable, min_stay: Minutes }
 
 spec fn Tides.are_of(self, to: Port) -> Bool {
@@ -50,9 +54,37 @@ fn Slot.is_in_time(self, call: Call) -> Bool {
 }
 
 // A port, with what's the same for every landfall worked out once.
-pub type Berth { tides: Tides, slots: List<Slot> }
+pub type Berth { pub readonly to: read Port, tides: Tides, slots: List<Slot> }
+  claim @tides.are_of(@to)
+  claim every slot in @slots {
+    any booking in @to.bookings { slot.is_of(@to, booking) }
+  }
+  claim every booking in @to.bookings { has_slot(@slots, @to, booking) }
+
+spec fn Slot.is_of(self, to: Port, booking: Booking) -> Bool {
+  @latest.arrives == booking.arrival.closes
+    and @latest.leaves == booking.departure.closes
+    and keeps_to(booking, @soonest.arrives, @soonest.leaves)
+    and suits_port(to, @soonest.arrives, @soonest.leaves)
+}
+
+spec fn Slot.spans(self, call: Call) -> Bool {
+  @soonest.arrives <= call.arrives <= @latest.arrives
+    and @soonest.leaves <= call.leaves <= @latest.leaves
+}
+
+// Whatever call the booking allows, a slot does too.
+spec fn has_slot(slots: [Slot], to: Port, booking: Booking) -> Bool {
+  every call: Call {
+    if keeps_to(booking, call.arrives, call.leaves) and suits_port(to, call.arrives, call.leaves) {
+      any slot in slots { slot.spans(call) }
+    }
+  }
+}
 
 pub fn Berth.new(to: Port) -> Berth {
+  claim result.to == to
+
   tides = Tides {
     arrival: TideTable(to.arrival_tides),
     departure: TideTable(to.departure_tides),
@@ -67,11 +99,14 @@ pub fn Berth.new(to: Port) -> Berth {
     if slot.is_in_time(soonest) { slots.push(slot) }
   }
 
-  Berth { tides, slots }
+  Berth { to, tides, slots }
 }
 
 // Of the calls that she could make, the one that leaves soonest, and then enters soonest.
 pub fn Berth.soonest_call(self, landfall: Int) -> Call? {
+  claim if result is some(call) { is_soonest_call(@to, landfall, call.arrives, call.leaves) }
+  claim if result is none { is_shut_out(@to, landfall) }
+
   unbooked = try @tides.first_call(landfall, landfall)
   var best: Call? = none
   for slot in @slots {

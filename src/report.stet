@@ -130,6 +130,7 @@ pub fn explain(voyage: Voyage, impossible: Impossible) -> Text {
       "the ship can't get there before {soonest_time(landfall)}, when no allowed window is left"
     :no_tide(ready) => "the stay can't end before {soonest_time(ready)}, when no tide is left"
     :past_calendar(_) => "the stay would run past the year 9999"
+    :no_booking(_) => "no booking that she can reach lets her leave"
   }
 
   "leg {impossible.leg + 1}, to {voyage.legs[impossible.leg].to.name}, can't be sailed: {reason}"

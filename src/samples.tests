@@ -67,3 +67,19 @@ pub fn voyage_of(drafts: [Draft]) -> Voyage {
   ship = Ship { min_speed: 40, max_speed: 100, burn_at_max_speed: 10_000_000 }
   Voyage { ship, from: "Home", departs: 0, legs }
 }
+
+// For each booking of a drafted leg, a `leave_from` and a `leave_by`, relative to when it opens.
+pub type Limits = [(Small?, Small?); 2]
+
+pub fn with_limits(take voyage: Voyage, limits: [Limits]) -> Voyage {
+  for at in 0..voyage.legs.size {
+    for position, (held, spare) in limits[at] {
+      edit booked = voyage.legs[at].to.bookings[position]
+      leave_from = booked.arrival.opens + (held else 0)
+      if held is not none { booked.departure.opens = leave_from }
+      if spare is some(minutes) { booked.departure.closes = leave_from + minutes }
+    }
+  }
+
+  voyage
+}

@@ -3,6 +3,7 @@
 // It goes from port to port, keeping the frontier of the times at which the ship can leave and the
 // fuel that each takes. Then it traces the cheapest way back from the last port. It assumes nothing
 // about the estimator's curve, and a gap between windows costs it nothing, however long.
+import ./berth { Berth, Call, can_call, is_shut_out, is_soonest_call, suits_port }
 import ./frontier { Way, covers }
 import ./pricing { PricedLeg, PricedVoyage }
 import ./timetable { Passage, can_sail, end_of, fuel_of, is_unbeaten, is_valid, keeps_rules }
@@ -17,6 +18,7 @@ pub type Obstacle =
   | too_late(landfall: Int)
   | no_tide(ready: Time)
   | past_calendar(ready: Int)
+  | no_booking(landfall: Int)
 
 spec fn lets_in(to: Port, time: Int) -> Bool {
   is_booked(to.bookings, time) and is_in(to.arrival_tides, time)
@@ -32,6 +34,12 @@ pub spec fn has_obstacle(to: Port, obstacle: Obstacle) -> Bool {
     :no_tide(ready) => is_off_tide(to.departure_tides, ready)
       and every tide in to.departure_tides { tide.closes < ready }
     :past_calendar(ready) => ready > any_time.closes
+    // She could make a call, but for the bookings' limits on leaving.
+    :no_booking(landfall) => is_shut_out(to, landfall) and any call: Call {
+      landfall <= call.arrives
+        and is_booked(to.bookings, call.arrives)
+        and suits_port(to, call.arrives, call.leaves)
+    }
   }
 }
 
@@ -47,18 +55,14 @@ spec fn is_landfall(departures: [Way], priced: PricedLeg, way: Way) -> Bool {
     and way.time == departures[way.previous].time + priced.paces[way.pace].minutes
 }
 
-// A ship that's off the port by `landfall` could make her call, and leave at `leaves`.
-spec fn can_call(to: Port, landfall: Int, leaves: Int) -> Bool {
-  is_in(to.departure_tides, leaves) and any arrives: Int {
-    landfall <= arrives <= leaves - to.min_stay
-      and is_booked(to.bookings, arrives)
-      and is_in(to.arrival_tides, arrives)
-  }
+// A ship that's off the port by `landfall` can leave it at `leaves`, and no sooner.
+spec fn is_soonest_exit(to: Port, landfall: Int, leaves: Int) -> Bool {
+  any arrives: Int { is_soonest_call(to, landfall, arrives, leaves) }
 }
 
 spec fn is_departure(departures: [Way], priced: PricedLeg, way: Way) -> Bool {
   follows(departures, priced, way)
-    and can_call(
+    and is_soonest_exit(
       priced.leg.to,
       departures[way.previous].time + priced.paces[way.pace].minutes,
       way.time,
@@ -134,22 +138,23 @@ fn sail(departures: [Way], priced: PricedLeg) -> List<Way> {
 fn call_at(landfalls: [Way], to: Port) -> List<Way> {
   claim every way in result {
     any landfall in landfalls {
-      way == Way { ..landfall, time: way.time } and can_call(to, landfall.time, way.time)
+      way == Way { ..landfall, time: way.time } and is_soonest_exit(to, landfall.time, way.time)
     }
   }
 
   claim every landfall in landfalls {
-    every leaves: Int {
-      if can_call(to, landfall.time, leaves) { covers(result, leaves, landfall.fuel) }
+    every call: Call {
+      if can_call(to, landfall.time, call.arrives, call.leaves) {
+        covers(result, call.leaves, landfall.fuel)
+      }
     }
   }
 
-  allowed = to.allowed_windows()
+  port_berth = Berth(to)
   var departures = List<Way>()
   for landfall in landfalls {
-    arrives = first_within(allowed, landfall.time) else continue
-    leaves = first_within(to.departure_tides, arrives + to.min_stay) else continue
-    frontier.add(edit departures, Way { ..landfall, time: leaves })
+    call = port_berth.soonest_call(landfall.time) else continue
+    frontier.add(edit departures, Way { ..landfall, time: call.leaves })
   }
 
   departures
@@ -157,10 +162,7 @@ fn call_at(landfalls: [Way], to: Port) -> List<Way> {
 
 // Why none of the landfalls leads on from the port.
 fn find_obstacle(landfalls: [Way], to: Port) -> Obstacle {
-  proved require every landfall in landfalls {
-    every leaves: Int { not can_call(to, landfall.time, leaves) }
-  }
-
+  proved require every landfall in landfalls { is_shut_out(to, landfall.time) }
   claim has_obstacle(to, result)
 
   allowed = to.allowed_windows()
@@ -168,9 +170,7 @@ fn find_obstacle(landfalls: [Way], to: Port) -> Obstacle {
   soonest = landfalls.map(way => way.time).min() else panic("a ship has at least one speed")
   arrives = first_within(allowed, soonest) else return :too_late(soonest)
   ready = arrives + to.min_stay
-
-  // If a tide closed after she was ready, she could have left on it.
-  prove every tide in to.departure_tides { not can_call(to, soonest, tide.closes) }
+  if first_within(to.departure_tides, ready) is not none { return :no_booking(soonest) }
   if ready > any_time.closes { :past_calendar(ready) } else { :no_tide(ready) }
 }
 
@@ -183,9 +183,9 @@ fn passage_of(departures: [Way], priced: PricedLeg, way: Way) -> Passage {
 
   departs = departures[way.previous].time
   pace = priced.paces[way.pace]
-  arrives = first_within(priced.leg.to.allowed_windows(), departs + pace.minutes)
-    else panic("a way only leaves a port that it could arrive at")
-  Passage { departs, pace, arrives, leaves: way.time }
+  call = Berth(priced.leg.to).soonest_call(departs + pace.minutes)
+    else panic("a way only leaves a port that it could call at")
+  Passage { departs, pace, arrives: call.arrives, leaves: call.leaves }
 }
 
 // There's a frontier for the start, and one for each leg. `last` is a position in the last of them.

@@ -1,7 +1,8 @@
 import ./pricing { price }
 import ./samples { Draft, cruise, deep_port, open_leg, tidal_port, voyage_of, window }
+import ./samples { Limits, booked_port, booking, with_limits }
 import ./timetable { first_fault, totals }
-import ./voyage { Leg, Window, any_time }
+import ./voyage { Leg, Voyage, Window, any_time }
 
 fn plan(legs: [Leg]) -> List<Passage> { cheapest_timetable(price(cruise(legs))) }
 fn speeds(passages: [Passage]) -> List<Int> { passages.map(passage => Int(passage.pace.speed)) }
@@ -69,12 +70,42 @@ test "a tide can keep her out of a port, or in it" {
   ]) fails Impossible { leg: 0, obstacle: :no_tide(601) }
 }
 
+test "she hurries to be away by leave_by, and makes up for being held until leave_from" {
+  last = open_leg(1000, deep_port([window(0, 1400)]))
+  early = booked_port([booking(any_time, leave_by: 500)], min_stay: 100)
+  expect speeds(plan([open_leg(1000, early), last])) == [150, 80]
+  held = booked_port([booking(any_time, leave_from: 1000)], min_stay: 100)
+  expect speeds(plan([open_leg(1000, held), last])) == [80, 150]
+}
+
+test "she can't enter on one booking and leave on another" {
+  bookings = [booking(window(300, 400), leave_by: 599), booking(window(0, 299), 600, 900)]
+  expect plan([open_leg(1000, booked_port(bookings, min_stay: 300))]) fails Impossible {
+    leg: 0,
+    obstacle: :no_booking(300),
+  }
+}
+
+fn obstacle_at(to: Port) -> Obstacle? {
+  _ = plan([open_leg(1000, to)]) catch e { return e.obstacle }
+  none
+}
+
+test "the bookings are only blamed if she could sail without their limits on leaving" {
+  tides = [window(450, 600)]
+  expect obstacle_at(booked_port([booking(window(400, 500), 600)], 150, tides)) is none
+  expect obstacle_at(booked_port([booking(window(400, 500), 601)], 150, tides)) == :no_booking(300)
+  expect obstacle_at(booked_port([booking(window(400, 500), 700)], 151, tides)) == :no_tide(601)
+  expect obstacle_at(booked_port([booking(window(0, 299), leave_by: 0)], 1)) == :too_late(300)
+  expect obstacle_at(booked_port([booking(window(0, 449), 700)], 0, tides)) == :windows_miss_tides
+}
+
 fn model_allows(windows: [Window], minute: Int) -> Bool {
   windows.any(each_window => each_window.opens <= minute and minute <= each_window.closes)
 }
 
 // The least fuel of any timetable and the soonest end for that fuel, or none if there's no
-// timetable. It tries every wait and every stay.
+// timetable. It tries every wait, every booking and every stay.
 fn model_best(voyage: PricedVoyage) -> (Int, Int)? {
   horizon = 100
   var leaving = Map.of_pairs([(0, 0)])
@@ -84,8 +115,7 @@ fn model_best(voyage: PricedVoyage) -> (Int, Int)? {
     for departs, fuel in leaving {
       for pace in priced.paces {
         for minute in departs + pace.minutes..horizon {
-          if model_allows(to.bookings.map(booked => booked.arrival), minute)
-              and model_allows(to.arrival_tides, minute) {
+          if model_allows(to.arrival_tides, minute) {
             keep_least(edit arriving, minute, fuel + pace.fuel)
           }
         }
@@ -93,9 +123,14 @@ fn model_best(voyage: PricedVoyage) -> (Int, Int)? {
     }
 
     leaving = Map()
-    for arrives, fuel in arriving {
-      for minute in arrives + to.min_stay..horizon {
-        if model_allows(to.departure_tides, minute) { keep_least(edit leaving, minute, fuel) }
+    for booked in to.bookings {
+      for arrives, fuel in arriving {
+        if not model_allows([booked.arrival], arrives) { continue }
+        for minute in arrives + to.min_stay..horizon {
+          if model_allows([booked.departure], minute) and model_allows(to.departure_tides, minute) {
+            keep_least(edit leaving, minute, fuel)
+          }
+        }
       }
     }
   }
@@ -108,11 +143,8 @@ fn keep_least(edit fuels: Map<Int, Int>, minute: Int, fuel: Int) {
   least = min(least, fuel)
 }
 
-test "it finds what trying every timetable finds" (drafts: [Draft; 3]) {
-  var asked = voyage_of(drafts[..each(1, 2, 3)])
-
-  // At the lower burn a leg takes only a few kilograms, so many timetables tie on fuel.
-  asked.ship.burn_at_max_speed = each(10_000_000, 1000)
+fn expect_model_best(take asked: Voyage, burn: Int) {
+  asked.ship.burn_at_max_speed = burn
   voyage = price(asked)
   best = model_best(voyage) else {
     expect cheapest_timetable(voyage) fails Impossible { .. }
@@ -122,4 +154,14 @@ test "it finds what trying every timetable finds" (drafts: [Draft; 3]) {
   passages = cheapest_timetable(voyage)
   expect first_fault(voyage, passages) is none
   expect (totals(passages).fuel, passages[passages.size - 1].leaves) == best
+}
+
+// At the lower burn a leg takes only a few kilograms, so many timetables tie on fuel.
+test "it finds what trying every timetable finds" (drafts: [Draft; 3]) {
+  expect_model_best(voyage_of(drafts[..each(1, 2, 3)]), each(10_000_000, 1000))
+}
+
+test "it does so when the bookings limit her leaving" (drafts: [Draft; 3], limits: [Limits; 3]) {
+  asked = with_limits(voyage_of(drafts[..each(1, 2, 3)]), limits)
+  expect_model_best(asked, each(10_000_000, 1000))
 }

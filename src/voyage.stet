@@ -190,6 +190,6 @@ pub fn Port.allowed_windows(self) -> List<Window> {
   windows = @bookings.map(booking => booking.arrival)
 
   // An overlap ends when its tide does or when its window does. Of those that end together, only
-  // the longest matters, both to the search and to the old module, which takes the first to open.
+  // the longest matters, even to the old module, which takes the first to open.
   closing_overlaps(@arrival_tides, windows) + closing_overlaps(windows, @arrival_tides)
 }
