@@ -1,4 +1,5 @@
 import ./samples { Draft, cruise, deep_port, open_leg, voyage_of, window }
+import ./samples { booked_port, booking }
 import ./shore { Shore }
 
 test "a steady speed saves fuel over aiming for each middle" {
@@ -16,6 +17,13 @@ test "the old module can dawdle into missing a window that the new timetable mak
   comparison = compare(cruise([first, second]))
   expect comparison.old_fault == Fault { leg: 1, breach: :missed_window }
   expect comparison.new_passages.map(passage => passage.arrives) == [400, 800]
+}
+
+test "the old module can dawdle past leave_by, and then burn less than the new timetable" {
+  to = booked_port([booking(window(300, 900), leave_by: 500)], min_stay: 100)
+  comparison = compare(cruise([open_leg(1000, to)]))
+  expect comparison.old_fault == Fault { leg: 0, breach: :off_booking }
+  expect (comparison.old_fuel, comparison.new_totals.fuel) == (5000, 11_250)
 }
 
 test "an old timetable with a made-up fuel figure isn't valid" {

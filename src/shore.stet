@@ -1,6 +1,7 @@
 // The shore office's old C module, which is in legacy/. shore.c connects it to this port.
+import ./tide_table { TideTable }
 import ./timetable { Passage, end_of }
-import ./voyage { Leg, Ship, Speed, Voyage, Window }
+import ./voyage { Leg, Port, Ship, Speed, Time, Voyage, Window, is_in, keeps_to_one }
 
 pub type Kilograms = Int where it >= 0
 
@@ -14,6 +15,40 @@ pub port Shore {
   schedule(ship: Ship, leg: Leg, allowed: [Window], departs: Int) readonly -> Passage
 }
 
+spec fn can_leave(to: Port, arrives: Int, leaves: Int) -> Bool {
+  leaves - arrives >= to.min_stay
+    and is_in(to.departure_tides, leaves)
+    and keeps_to_one(to.bookings, arrives, leaves)
+}
+
+// It's the old module's answer, but she leaves at the first minute that she may, if there is one.
+spec fn is_held(to: Port, answer: Passage, passage: Passage) -> Bool {
+  passage == Passage { ..answer, leaves: passage.leaves }
+    and (passage.leaves == answer.leaves or can_leave(to, answer.arrives, passage.leaves))
+    and every leaves: Int {
+      if can_leave(to, answer.arrives, leaves) {
+        can_leave(to, answer.arrives, passage.leaves) and passage.leaves <= leaves
+      }
+    }
+}
+
+// The old module knows nothing of the bookings' limits on leaving, so they're applied afterward.
+fn hold_for_booking(to: Port, answer: Passage) -> Passage {
+  claim is_held(to, answer, result)
+
+  tides = TideTable(to.departure_tides)
+  var first: Time? = none
+  for booking in to.bookings {
+    if not booking.arrival.has(answer.arrives) { continue }
+    leaves =
+      tides.first_from(max(answer.arrives + to.min_stay, booking.departure.opens)) else continue
+    if leaves <= booking.departure.closes { first = min(leaves, first else leaves) }
+  }
+
+  leaves = first else return answer
+  Passage { ..answer, leaves }
+}
+
 // The old module gave this passage for the leg, when it was told that she departs at `departs`.
 spec fn was_scheduled(ship: Ship, leg: Leg, departs: Int, passage: Passage) -> Bool {
   any Shore.schedule(asked_ship, asked_leg, allowed, asked_departs) returned answer {
@@ -21,7 +56,7 @@ spec fn was_scheduled(ship: Ship, leg: Leg, departs: Int, passage: Passage) -> B
       and asked_leg == leg
       and allowed == leg.to.allowed_windows()
       and asked_departs == departs
-      and answer == passage
+      and is_held(leg.to, answer, passage)
   }
 }
 
@@ -40,7 +75,8 @@ pub fn old_timetable(voyage: Voyage) -> List<Passage> {
   for leg in voyage.legs {
     invariant departs == end_of(voyage.departs, passages)
 
-    passage = Shore.schedule(voyage.ship, leg, leg.to.allowed_windows(), departs)
+    answer = Shore.schedule(voyage.ship, leg, leg.to.allowed_windows(), departs)
+    passage = hold_for_booking(leg.to, answer)
     departs = passage.leaves
     passages.push(passage)
   }

@@ -1,6 +1,7 @@
 // These tests call the real C code.
 import ./pricing { Pace }
 import ./samples { Draft, Small, cruise, deep_port, liner, open_leg, tidal_port, voyage_of, window }
+import ./samples { Limits, booked_port, booking, with_limits }
 import ./voyage { DailyBurn, Distance, Port, SlowZone, any_time }
 
 test "half the speed burns a quarter of the fuel" {
@@ -92,6 +93,28 @@ test "each leg starts when the last stay ends" {
   expect passages.map(passage => (passage.departs, passage.pace.speed)) == [(0, 100), (660, 150)]
 }
 
+test "it aims as it always did, and she leaves as soon as any booking for that arrival allows" {
+  aimed_for = booking(window(500, 700), leave_from: 900)
+  held = hundred_miles(booked_port([aimed_for], 60))
+  expect (held.pace.speed, held.arrives, held.leaves) == (100, 600, 900)
+  expect hundred_miles(booked_port([aimed_for, booking(window(600, 800), 700)], 60)).leaves == 700
+  expect hundred_miles(booked_port([aimed_for, booking(window(601, 800), 700)], 60)).leaves == 900
+  expect hundred_miles(booked_port([aimed_for], 60, [window(0, 899), window(950, 960)])).leaves
+    == 950
+}
+
+test "if no booking lets her leave, she leaves on the first tide after her stay" {
+  booked =
+    each(booking(window(500, 700), leave_by: 699), booking(window(500, 700), leave_from: 801))
+  passage = hundred_miles(booked_port([booked, booking(window(1000, 1100))], 100, [window(0, 800)]))
+  expect (passage.arrives, passage.leaves) == (600, 700)
+}
+
+test "a booking holds her even if she arrived off the tide" {
+  passage = hundred_miles(booked_port([booking(window(0, 400), 900)], 60, [window(800, 1000)]))
+  expect (passage.arrives, passage.leaves) == (300, 900)
+}
+
 fn model_minutes(leg: Leg, speed: Int) -> Int {
   in_zones = leg.slow_zones.sum(zone => (zone.distance * 60).ceil_div(min(speed, zone.limit)))
   (leg.open_water * 60).ceil_div(speed) + in_zones
@@ -121,7 +144,17 @@ fn model_passage(ship: Ship, leg: Leg, departs: Int) -> Passage {
 
   ready = arrives + leg.to.min_stay
   chances = leg.to.departure_tides.filter(tide => tide.closes >= ready)
-  leaves = chances.map(tide => max(Int(tide.opens), ready)).min() else ready
+  var booked_chances = List<Int>()
+  for booked in leg.to.bookings {
+    if arrives < booked.arrival.opens or arrives > booked.arrival.closes { continue }
+    for tide in chances {
+      minute = max(ready, max(tide.opens, booked.departure.opens))
+      if minute <= min(tide.closes, booked.departure.closes) { booked_chances.push(minute) }
+    }
+  }
+
+  unbooked = chances.map(tide => max(Int(tide.opens), ready)).min() else ready
+  leaves = booked_chances.min() else unbooked
   fuel = Shore.estimate(ship, leg, [speed])[0]
   Passage {
     departs,
@@ -142,6 +175,14 @@ fn model_timetable(voyage: Voyage) -> List<Passage> {
 
 test "the old timetable follows its rule when time is short" (drafts: [Draft; 3]) {
   voyage = voyage_of(drafts)
+  expect old_timetable(voyage) == model_timetable(voyage)
+}
+
+test "the old timetable follows its rule when bookings limit her leaving" (
+  drafts: [Draft; 3],
+  limits: [Limits; 3],
+) {
+  voyage = with_limits(voyage_of(drafts), limits)
   expect old_timetable(voyage) == model_timetable(voyage)
 }
 
