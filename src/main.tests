@@ -1,26 +1,28 @@
 // These tests run the real main on a simulated machine, with the real C module.
 import server/scenarios { CommandResult, run_command, start_command }
 
-const iberia: [u8] = embed "../examples/iberia.json"
-const iberia_report: [u8] = embed "../examples/iberia.txt"
+const examples = embed "../examples/"
 
-fn text_of(bytes: [u8]) -> Text { bytes.utf8_lossy() }
+fn example(name: Str) -> Text {
+  (_, bytes) = examples.first_where(file => file.0 == name) else panic("no such example")
+  bytes.utf8_lossy()
+}
 
 fn with_tool(scene: fn()) {
-  scenarios.run(main, autostart: false, files: [("iberia.json", text_of(iberia))], scene)
+  scenarios.run(main, autostart: false, files: [("iberia.json", example("iberia.json"))], scene)
 }
 
 // Runs the example with one piece of its text changed.
 fn run_changed(from: Str, to: Str) -> CommandResult {
-  run_command("", input: text_of(iberia).replace(from, to))
+  run_command("", input: example("iberia.json").replace(from, to))
 }
 
 test "the example is planned from a file or from standard input" with scenarios {
   with_tool(() => {
-    expected = CommandResult { stdout: text_of(iberia_report) }
+    expected = CommandResult { stdout: example("iberia.txt") }
     expect run_command("iberia.json") == expected
-    expect run_command("", input: text_of(iberia)) == expected
-    expect run_command("-", input: text_of(iberia)) == expected
+    expect run_command("", input: example("iberia.json")) == expected
+    expect run_command("-", input: example("iberia.json")) == expected
   })
 }
 
@@ -41,6 +43,30 @@ test "a voyage that can't be sailed exits with 1, and says why" with scenarios {
       "3, to Seville",
       "the stay can't end before 2027-05-06 21:30 UTC, when no tide is left",
     )
+  })
+}
+
+test "voyages with bookings are planned within them" with scenarios {
+  name = each("barcelona", "naples", "valencia", "lisbon")
+  with_tool(() => {
+    expect run_command("", input: example("{name}.json"))
+      == CommandResult { stdout: example("{name}.txt") }
+  })
+}
+
+test "a booking that ends a minute before the tide comes is refused with 1" with scenarios {
+  with_tool(() => {
+    input = example("lisbon.json").replace(`by": "2027-05-06T18:20`, `by": "2027-05-06T18:19`)
+    expect run_command("", input: input)
+      == refusal("1, to Seville", "no booking that she can reach lets her leave")
+  })
+}
+
+test "a leave_by before leave_from exits with 2" with scenarios {
+  with_tool(() => {
+    input = example("barcelona.json").replace("06T20:00", "06T17:59")
+    stderr = "steady-speeds: \"legs[0].windows[0]\": leave_by is before leave_from\n"
+    expect run_command("", input: input) == CommandResult { exit_code: 2, stderr }
   })
 }
 

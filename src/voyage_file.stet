@@ -27,7 +27,7 @@ data LegEntry {
   to: Name,
   miles: Miles,
   slow_zones: List<ZoneEntry> = [],
-  windows: WindowEntries,
+  windows: BookingEntries,
   tides: WindowEntries?,
   min_stay_minutes: Minutes,
 }
@@ -41,12 +41,39 @@ type WindowEntries = List<WindowEntry> where not it.is_empty(), "can't be empty"
 data WindowEntry { opens: WholeMinute, closes: WholeMinute }
   where opens <= closes, "closes before it opens"
 
+type BookingEntries = List<BookingEntry> where not it.is_empty(), "can't be empty"
+
+data BookingEntry {
+  opens: WholeMinute,
+  closes: WholeMinute,
+  leave_from: WholeMinute?,
+  leave_by: WholeMinute?,
+}
+  where opens <= closes, "closes before it opens",
+    is_in_order(opens, leave_by), "leave_by is before it opens",
+    is_in_order(leave_from, leave_by), "leave_by is before leave_from"
+
+// A time that's missing sets no limit.
+fn is_in_order(earlier: WholeMinute?, later: WholeMinute?) -> Bool {
+  if earlier is some(first) and later is some(second) { first <= second } else { true }
+}
+
 VoyageEntry is Json
 
 fn time_of(moment: WholeMinute) -> Time { Time(moment.seconds() / 60) }
 
 fn windows_of(entries: [WindowEntry]) -> List<Window> {
   entries.map(entry => Window { opens: time_of(entry.opens), closes: time_of(entry.closes) })
+}
+
+fn booking_of(entry: BookingEntry) -> Booking {
+  Booking {
+    arrival: Window { opens: time_of(entry.opens), closes: time_of(entry.closes) },
+    departure: Window {
+      opens: entry.leave_from.map(time_of) else any_time.opens,
+      closes: entry.leave_by.map(time_of) else any_time.closes,
+    },
+  }
 }
 
 fn leg_of(entry: LegEntry, is_last: Bool) -> Leg {
@@ -57,7 +84,7 @@ fn leg_of(entry: LegEntry, is_last: Bool) -> Leg {
   tides: List<Window> = if entry.tides is some(listed) { windows_of(listed) } else { [any_time] }
   to = Port {
     name: entry.to,
-    bookings: windows_of(entry.windows).map(arrival => Booking { arrival, departure: any_time }),
+    bookings: entry.windows.map(booking_of),
     arrival_tides: tides,
     // The voyage ends in the last port, so she needs no tide to leave it.
     departure_tides: if is_last { [any_time] } else { tides },

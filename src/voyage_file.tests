@@ -75,6 +75,37 @@ test "a mistake is refused, with its place" {
   expect refusal(`"Bar"`, `" "`) == `"legs[0].to": can't be blank`
 }
 
+const first_closes = `"closes": "1970-01-01T12:00:00Z"`
+
+fn booking_with(fields: Str) -> Booking {
+  parse(sample.replace(first_closes, "{first_closes}, {fields}")).legs[0].to.bookings[0]
+}
+
+fn refusal_with(fields: Str) -> Text { refusal(first_closes, "{first_closes}, {fields}") }
+
+test "a booking may have leave_from, leave_by or both" {
+  (from, by) = (`"leave_from": "1970-01-01T14:00:00+01:00"`, `"leave_by": "1970-01-01T13:00:00Z"`)
+  expect booking_with(from).departure == window(780, any_time.closes)
+  expect booking_with(by).departure == window(any_time.opens, 780)
+  expect booking_with("{from}, {by}").departure == window(780, 780)
+  expect booking_with(`"leave_by": "1970-01-01T08:00:00Z"`).departure.closes == 480
+  expect booking_with(`"leave_from": "1970-01-01T00:00:00Z"`).departure.opens == 0
+}
+
+test "a mistaken limit on leaving is refused, and so is one on a tide" {
+  expect refusal_with(`"leave_by": "1970-01-01T08:59:00+01:00"`)
+    == `"legs[0].windows[0]": leave_by is before it opens`
+  expect refusal_with(`"leave_from": "1970-01-01T13:00:00Z", "leave_by": "1970-01-01T12:59:00Z"`)
+    == `"legs[0].windows[0]": leave_by is before leave_from`
+
+  field = each("leave_from", "leave_by")
+  expect refusal_with("\"{field}\": \"1970-01-01T13:00:30Z\"")
+    == "\"legs[0].windows[0].{field}\": must be a whole minute"
+  tide_closes = `"closes": "1970-01-01T11:00:00Z"`
+  expect refusal(tide_closes, "{tide_closes}, \"{field}\": \"1970-01-01T13:00:00Z\"")
+    == `"legs[0].tides[0]": line 11: the name at column 85 isn't allowed here`
+}
+
 test "a whole minute that's outside the calendar is refused as that" {
   outside = each("9999-12-31T23:59:00-05:00", "0000-01-01T00:00:00+01:00")
   expect refusal("1970-01-01T18:00:00Z", outside)

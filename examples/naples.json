@@ -1,0 +1,24 @@
+{
+  "ship": {"min_knots": 8, "max_knots": 22, "tonnes_per_day_at_max": 170},
+  "from": "Naples",
+  "departs": "2027-06-07T18:00:00+02:00",
+  "legs": [
+    {
+      "to": "Messina",
+      "miles": 176,
+      "windows": [
+        {
+          "opens": "2027-06-08T07:00:00+02:00", "closes": "2027-06-08T13:00:00+02:00",
+          "leave_by": "2027-06-08T16:00:00+02:00"
+        }
+      ],
+      "min_stay_minutes": 480
+    },
+    {
+      "to": "Valletta",
+      "miles": 152,
+      "windows": [{"opens": "2027-06-09T07:00:00+02:00", "closes": "2027-06-09T09:00:00+02:00"}],
+      "min_stay_minutes": 0
+    }
+  ]
+}
