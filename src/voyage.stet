@@ -3,6 +3,8 @@
 // Everything is a whole number of small units, so that Stet and the C module agree exactly. The
 // ranges are beyond any real ship, and keep the C module's arithmetic inside 64 bits.
 
+import time { Offset }
+
 pub type Speed = Int where 1 <= it <= 1000            // Tenths of a knot.
 pub type Distance = Int where 0 <= it <= 250_000      // Tenths of a nautical mile.
 pub type DailyBurn = Int where 1 <= it <= 10_000_000  // Kilograms a day.
@@ -24,7 +26,13 @@ pub const any_time = Window { opens: earliest, closes: latest }
 
 // She may enter in `arrival`, and then has to leave in `departure`. Where a booking sets no limit
 // on leaving, `departure` runs to that end of the calendar.
-pub data Booking { arrival: Window, departure: Window }
+pub data Booking {
+  arrival: Window,
+  departure: Window,
+  // The port's clocks, which may change during the stay.
+  arrival_offset: Offset = 0,
+  departure_offset: Offset = 0,
+}
 
 pub data SlowZone { name: Text, distance: Distance, limit: Speed }
 

@@ -3,6 +3,7 @@ import json { Json }
 import time
 import ./voyage { DailyBurn, Distance, Leg, Minutes, Port, Ship, SlowZone, Speed, Time, Voyage }
 import ./voyage { Booking, Window, any_time }
+import ./written_time { WrittenTime }
 
 type Tenths = Decimal(1)
 type Thousandths = Decimal(3)
@@ -12,10 +13,11 @@ type Miles = Tenths where 0.1 <= it <= 25_000
 type Tonnes = Thousandths where 0.001 <= it <= 10_000
 type Name = Text where not it.is_blank(), "can't be blank"
 
-type InCalendar = Moment
-  where time.min_millis <= it.ms() <= time.max_millis, "must be in the years 0 to 9999, in UTC"
+type InCalendar = WrittenTime
+  where time.min_millis <= it.moment.ms() <= time.max_millis,
+    "must be in the years 0 to 9999, in UTC"
 
-type WholeMinute = InCalendar where it.micros() % 60_000_000 == 0, "must be a whole minute"
+type WholeMinute = InCalendar where it.moment.micros() % 60_000_000 == 0, "must be a whole minute"
 
 data VoyageEntry { ship: ShipEntry, from: Name, departs: WholeMinute, legs: LegEntries }
 type LegEntries = List<LegEntry> where not it.is_empty(), "can't be empty"
@@ -39,7 +41,7 @@ data ZoneEntry { name: Name, miles: Miles, max_knots: Knots }
 type WindowEntries = List<WindowEntry> where not it.is_empty(), "can't be empty"
 
 data WindowEntry { opens: WholeMinute, closes: WholeMinute }
-  where opens <= closes, "closes before it opens"
+  where opens.moment <= closes.moment, "closes before it opens"
 
 type BookingEntries = List<BookingEntry> where not it.is_empty(), "can't be empty"
 
@@ -49,18 +51,22 @@ data BookingEntry {
   leave_from: WholeMinute?,
   leave_by: WholeMinute?,
 }
-  where opens <= closes, "closes before it opens",
+  where opens.moment <= closes.moment, "closes before it opens",
     is_in_order(opens, leave_by), "leave_by is before it opens",
     is_in_order(leave_from, leave_by), "leave_by is before leave_from"
 
 // A time that's missing sets no limit.
 fn is_in_order(earlier: WholeMinute?, later: WholeMinute?) -> Bool {
-  if earlier is some(first) and later is some(second) { first <= second } else { true }
+  if earlier is some(first) and later is some(second) {
+    first.moment <= second.moment
+  } else {
+    true
+  }
 }
 
 VoyageEntry is Json
 
-fn time_of(moment: WholeMinute) -> Time { Time(moment.seconds() / 60) }
+fn time_of(written: WholeMinute) -> Time { Time(written.moment.seconds() / 60) }
 
 fn windows_of(entries: [WindowEntry]) -> List<Window> {
   entries.map(entry => Window { opens: time_of(entry.opens), closes: time_of(entry.closes) })
@@ -73,6 +79,8 @@ fn booking_of(entry: BookingEntry) -> Booking {
       opens: entry.leave_from.map(time_of) else any_time.opens,
       closes: entry.leave_by.map(time_of) else any_time.closes,
     },
+    arrival_offset: entry.opens.offset,
+    departure_offset: entry.leave_from?.offset else entry.leave_by?.offset else entry.opens.offset,
   }
 }
 

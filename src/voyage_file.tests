@@ -92,6 +92,17 @@ test "a booking may have leave_from, leave_by or both" {
   expect booking_with(`"leave_from": "1970-01-01T00:00:00Z"`).departure.opens == 0
 }
 
+fn offsets(booked: Booking) -> (Int, Int) { (booked.arrival_offset, booked.departure_offset) }
+
+test "a departure's offset is that of leave_from, or else leave_by, or else opens" {
+  (from, by) =
+    (`"leave_from": "1970-01-01T14:00:00+01:00"`, `"leave_by": "1970-01-01T13:00:00-02:30"`)
+  expect offsets(booking_with(each(from, "{by}, {from}"))) == (0, 60)
+  expect offsets(booking_with(by)) == (0, -150)
+  expect offsets(parse(sample.replace("T08:00:00Z", "T08:00:00+03:00")).legs[0].to.bookings[0])
+    == (180, 180)
+}
+
 test "a mistaken limit on leaving is refused, and so is one on a tide" {
   expect refusal_with(`"leave_by": "1970-01-01T08:59:00+01:00"`)
     == `"legs[0].windows[0]": leave_by is before it opens`
