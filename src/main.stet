@@ -1,4 +1,4 @@
-// steady-speeds [FILE]
+// steady-speeds [--calls] [FILE]
 //
 // Exits with 1 if the voyage can't be sailed, with 2 if the command line or the file is wrong, and
 // with 3 if the output was lost.
@@ -13,19 +13,31 @@ import ./voyage_file
 // module's.
 data Options {
   file: cli.FileOrDash?,  // the voyage, in JSON (default: standard input)
+  calls: Bool,            // print the list of calls for the port agents, in place of the report
 }
 
 Options is cli.Cli { file as "FILE" }
+
+fn read_options() -> Options { cli.read<Options>("steady-speeds") }
 
 fn complain(exit_code: u8, message: Str) -> u8 {
   io.report(exit_code, "steady-speeds: {system.unquoted_line(message)}")
 }
 
 fn main() -> u8 {
-  // It plans the voyage that it read, and writes the report on that plan.
+  // It plans the voyage that it read, and writes what was asked for about that plan.
   claim before compare(asked) { last voyage_file.parse returned read and asked == read }
   claim before io.write_stdout(written) {
-    any compare(asked) returned compared { written == report.render(asked.from, compared).bytes }
+    any compare(asked) returned compared {
+      any read_options() returned options {
+        written
+          == if options.calls {
+            report.render_calls(compared).bytes
+          } else {
+            report.render(asked.from, compared).bytes
+          }
+      }
+    }
   }
 
   // `--help` ends the program inside `cli.read`, so it isn't a result of 0 here.
@@ -37,15 +49,19 @@ fn main() -> u8 {
   claim after compare(_) returned _ { io.write_stdout called }
   claim (result == 3) == (io.write_stdout failed _)
 
-  options = cli.read<Options>("steady-speeds") catch e { return cli.report(e) }
+  options = read_options() catch e { return cli.report(e) }
   voyage = voyage_file.parse(io.reader_or_stdin(options.file?.path()).read_all()) catch e {
     return complain(2, "{e}")
   }
 
   comparison = compare(voyage) catch e { return complain(1, report.explain(voyage, e)) }
-  io.write_stdout(report.render(voyage.from, comparison)) catch e {
-    return complain(3, "the output is incomplete: {e}")
+  output = if options.calls {
+    report.render_calls(comparison)
+  } else {
+    report.render(voyage.from, comparison)
   }
+
+  io.write_stdout(output) catch e { return complain(3, "the output is incomplete: {e}") }
 
   0
 }

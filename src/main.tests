@@ -54,10 +54,18 @@ test "voyages with bookings are planned within them" with scenarios {
   })
 }
 
+test "--calls prints the list of calls in place of the report" with scenarios {
+  name = each("venice", "funchal")
+  with_tool(() => {
+    expect run_command("--calls", input: example("{name}.json"))
+      == CommandResult { stdout: example("{name}.calls.txt") }
+  })
+}
+
 test "a booking that ends a minute before the tide comes is refused with 1" with scenarios {
   with_tool(() => {
     input = example("lisbon.json").replace(`by": "2027-05-06T18:20`, `by": "2027-05-06T18:19`)
-    expect run_command("", input: input)
+    expect run_command(each("", "--calls"), input: input)
       == refusal("1, to Seville", "no booking that she can reach lets her leave")
   })
 }
@@ -66,7 +74,7 @@ test "a leave_by before leave_from exits with 2" with scenarios {
   with_tool(() => {
     input = example("barcelona.json").replace("06T20:00", "06T17:59")
     stderr = "steady-speeds: \"legs[0].windows[0]\": leave_by is before leave_from\n"
-    expect run_command("", input: input) == CommandResult { exit_code: 2, stderr }
+    expect run_command(each("", "--calls"), input: input) == CommandResult { exit_code: 2, stderr }
   })
 }
 
@@ -93,13 +101,14 @@ test "a mistaken command line exits with 2, and a request for help with 0" with 
     mistake = run_command(each("--fast iberia.json", "iberia.json iberia.json"))
     expect mistake.exit_code == 2 and mistake.stdout == ""
     help = run_command("--help")
-    expect help.exit_code == 0 and help.stdout.starts_with("usage: steady-speeds [FILE]\n")
+    expect help.exit_code == 0
+      and help.stdout.starts_with("usage: steady-speeds [options] [FILE]\n")
   })
 }
 
 test "lost output exits with 3" with scenarios {
   with_tool(() => {
-    process = start_command("iberia.json")
+    process = start_command(each("iberia.json", "--calls iberia.json"))
     process.close_output()
     expect process.wait_for_exit(1m) == 3
   })

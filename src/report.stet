@@ -1,7 +1,8 @@
-// The text that the ship is given.
+// The text that the ship and the port agents are given.
 import printf
 import time
 import unicode
+import ./call_list { LocalTime, list_calls }
 import ./comparison { Comparison }
 import ./search { Impossible }
 import ./voyage { Leg, Speed, Time, Voyage }
@@ -116,6 +117,27 @@ pub fn render(from: Str, comparison: Comparison) -> Text {
   sections.push(time_summary(comparison))
   sections.push(fuel_summary(comparison))
   sections.join("\n")
+}
+
+fn with_offset(local: LocalTime) -> Text {
+  sign = if local.offset < 0 { "-" } else { "+" }
+  minutes = local.offset.abs()
+  "{date_and_time(local.clock)} {sign}{(minutes / 60).zero_pad(2)}:{(minutes % 60).zero_pad(2)}"
+}
+
+pub fn render_calls(comparison: Comparison) -> Text {
+  var rows: List<List<Text>> = [["Port", "Booking", "Arrives", "Leaves", "In port"]]
+  for at, call in list_calls(comparison) {
+    rows.push([
+      comparison.voyage.legs[at].leg.to.name,
+      "{call.booking + 1}",
+      with_offset(call.arrives),
+      with_offset(call.leaves),
+      hours(call.stay),
+    ])
+  }
+
+  unicode.format_table(rows, [:left, :right, :left, :left, :right])
 }
 
 fn soonest_time(minute: Int) -> Text {

@@ -1,6 +1,7 @@
 import ./comparison { compare }
 import ./samples { Draft, cruise, deep_port, open_leg, voyage_of, window }
-import ./voyage { SlowZone, any_time }
+import ./samples { booked_port, booking }
+import ./voyage { Booking, SlowZone, any_time }
 
 fn report_of(legs: [Leg]) -> Text { render("Home", compare(cruise(legs))) }
 
@@ -68,6 +69,34 @@ test "the order of windows and tides changes nothing that's printed" (drafts: [D
   }
 
   expect outcome(reversed) == outcome(asked)
+}
+
+fn call_row(asked: Voyage) -> Text { render_calls(compare(asked)).lines()[1] }
+
+test "the first listed booking is named on a tie, and its offsets are used" {
+  too_short = booking(window(800, 900), leave_by: 859)
+  taken = Booking { ..booking(window(800, 850), 890), arrival_offset: -570, departure_offset: -30 }
+  as_good = Booking { ..booking(window(800, 1000), 890), arrival_offset: 60 }
+  expect call_row(cruise([open_leg(1000, booked_port([too_short, taken, as_good], 60))]))
+    == "Port        2  1970-01-01 03:50 -09:30  1970-01-01 14:20 -00:30     1:30"
+}
+
+test "a time that its offset would take off the calendar is shown in UTC" {
+  last_hours = window(any_time.closes - 60, any_time.closes)
+  east = Booking { ..booking(last_hours), arrival_offset: 60, departure_offset: 60 }
+  expect call_row(cruise([open_leg(1000, booked_port([east], min_stay: 1))]))
+    == "Port        1  9999-12-31 23:59 +01:00  9999-12-31 23:00 +00:00     0:01"
+
+  west = Booking { ..booking(any_time), arrival_offset: -751, departure_offset: -751 }
+  asked = Voyage { ..cruise([open_leg(1000, booked_port([west], 1))]), departs: any_time.opens }
+  expect call_row(asked)
+    == "Port        1  0000-01-01 12:30 +00:00  0000-01-01 00:00 -12:31     0:01"
+}
+
+test "a name can't add a line to the list of calls" {
+  var leg = open_leg(1000, deep_port([any_time]))
+  leg.to.name = "\nForged"
+  expect render_calls(compare(cruise([leg]))).lines().size == 2
 }
 
 expect date_and_time(-1) == "1969-12-31 23:59"

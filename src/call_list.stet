@@ -1,0 +1,59 @@
+// What the port agents are told of each call: its booking, and its times by the port's clocks.
+import time { Offset }
+import ./comparison { Comparison }
+import ./timetable { Passage }
+import ./voyage { Port, Time, any_time, keeps_to, keeps_to_one }
+
+// `clock` is what a clock shows that's `offset` minutes ahead of UTC.
+pub data LocalTime { clock: Time, offset: Offset }
+
+// `booking` is a position in the port's bookings.
+pub data ListedCall { booking: Size, arrives: LocalTime, leaves: LocalTime, stay: Int }
+
+// It's the same moment, at the offset that's wanted unless that would take it off the calendar.
+spec fn shows(local: LocalTime, utc: Int, wanted: Int) -> Bool {
+  local.clock - local.offset == utc
+    and local.offset == if any_time.opens <= utc + wanted <= any_time.closes { wanted } else { 0 }
+}
+
+fn local_time(utc: Time, offset: Offset) -> LocalTime {
+  clock = Time.of(utc + offset) else return LocalTime { clock: utc, offset: 0 }
+  LocalTime { clock, offset }
+}
+
+// The call keeps to the booking that's named, and to none that's listed before it.
+spec fn describes(call: ListedCall, to: Port, passage: Passage) -> Bool {
+  call.booking < to.bookings.size
+    and keeps_to(to.bookings[call.booking], passage.arrives, passage.leaves)
+    and (every at in 0..call.booking {
+      not keeps_to(to.bookings[at], passage.arrives, passage.leaves)
+    })
+    and shows(call.arrives, passage.arrives, to.bookings[call.booking].arrival_offset)
+    and shows(call.leaves, passage.leaves, to.bookings[call.booking].departure_offset)
+    and call.stay == passage.leaves - passage.arrives
+}
+
+fn listed_call(to: Port, passage: Passage) -> ListedCall {
+  proved require keeps_to_one(to.bookings, passage.arrives, passage.leaves)
+  claim never panics
+  claim describes(result, to, passage)
+
+  booking =
+    to.find_booking(passage.arrives, passage.leaves) else panic("a valid call has a booking")
+  ListedCall {
+    booking,
+    arrives: local_time(Time(passage.arrives), to.bookings[booking].arrival_offset),
+    leaves: local_time(Time(passage.leaves), to.bookings[booking].departure_offset),
+    stay: passage.stay(),
+  }
+}
+
+pub fn list_calls(comparison: Comparison) -> List<ListedCall> {
+  claim result.size == comparison.voyage.legs.size
+  claim every at, call in result {
+    describes(call, comparison.voyage.legs[at].leg.to, comparison.new_passages[at])
+  }
+
+  legs = comparison.voyage.legs
+  List.filled_by(legs.size, at => listed_call(legs[at].leg.to, comparison.new_passages[at]))
+}
