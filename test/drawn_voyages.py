@@ -1,13 +1,15 @@
 #!/usr/bin/env python3
 """Checks the built program's report, or its refusal, on small voyages that are drawn from a seed.
 
-They have several windows and tides for a port, in any order and overlapping.
+They have several windows and tides for a port, in any order and overlapping. Each is tried as
+it's drawn, and again with limits on leaving.
 """
 import random
 from collections import Counter
 
 from report_check import (
-    check_report, date, file_of, first_within, fuel, read, run, sailing, window,
+    call_at, check_report, date, file_of, first_within, fuel, local, minute_of, read,
+    run, sailing, window,
 )
 
 
@@ -48,6 +50,18 @@ def draw_file(rng):
     return file_of(ship, legs)
 
 
+def limit_leaving(rng, file):
+    """Gives most bookings a leave_from, a leave_by or both, and each time an offset of its own."""
+    for leg in file["legs"]:
+        for booking in leg["windows"]:
+            opens, grid = minute_of(booking["opens"]), rng.choice([1, 20])
+            leave_from = (opens + leg["min_stay_minutes"] + rng.randint(-40, 100)) // grid * grid
+            leave_by = max(opens, leave_from) + rng.randint(0, 120) // grid * grid
+            limits = rng.sample([("leave_from", leave_from), ("leave_by", leave_by)], rng.randint(0, 2))
+            for field, minute in [("opens", opens), *limits]:
+                booking[field] = local(minute, rng.choice([0, 60, -30, 345, -1439]))
+
+
 def refusal(voyage):
     """Why the voyage can't be sailed even flat out, or None if it can."""
     now = 0
@@ -60,9 +74,12 @@ def refusal(voyage):
         if arrives is None:
             return f"{start} the ship can't get there before {date(landfall)} UTC, when no allowed window is left\n"
         ready = arrives + leg.min_stay
-        now = first_within(leg.exits, ready)
-        if now is None:
+        if first_within(leg.exits, ready) is None:
             return f"{start} the stay can't end before {date(ready)} UTC, when no tide is left\n"
+        call = call_at(leg, landfall)
+        if call is None:
+            return f"{start} no booking that she can reach lets her leave\n"
+        now = call.leaves
     return None
 
 
@@ -74,10 +91,8 @@ def best(voyage):
         departures, leaving = leaving, {}
         for departs, so_far in departures.items():
             for minutes, burn in paces:
-                arrives = first_within(leg.allowed, departs + minutes)
-                leaves = None if arrives is None else first_within(leg.exits, arrives + leg.min_stay)
-                if leaves is not None:
-                    leaving[leaves] = min(leaving.get(leaves, so_far + burn), so_far + burn)
+                if call := call_at(leg, departs + minutes):
+                    leaving[call.leaves] = min(leaving.get(call.leaves, so_far + burn), so_far + burn)
     return min((total, ends) for ends, total in leaving.items())
 
 
@@ -90,19 +105,31 @@ ENDINGS = [
     "none of its windows is on a tide",
     "when no allowed window is left",
     "when no tide is left",
+    "can't leave within its booking",
+    "no booking that she can reach lets her leave",
 ]
 
 seen = Counter()
-for seed in range(1000):
-    file = draw_file(random.Random(seed))
-    voyage, result = read(file), run(file)
+
+
+def check(seed, file):
+    voyage, result, call_list = read(file), run(file), run(file, "--calls")
     try:
         if reason := refusal(voyage):
-            assert (result.returncode, result.stdout, result.stderr) == (1, "", reason), result
+            for each in (result, call_list):
+                assert (each.returncode, each.stdout, each.stderr) == (1, "", reason), each
         else:
-            assert check_report(voyage, result) == best(voyage), result
+            assert check_report(voyage, result, call_list) == best(voyage), result
     except AssertionError as error:
         raise AssertionError(f"with seed {seed}: {file}") from error
     seen.update(ending for ending in ENDINGS if ending in result.stdout + result.stderr)
+
+
+for seed in range(1000):
+    rng = random.Random(seed)
+    file = draw_file(rng)
+    check(seed, file)
+    limit_leaving(rng, file)
+    check(seed, file)
 
 assert all(seen[ending] >= 5 for ending in ENDINGS), seen

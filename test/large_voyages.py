@@ -1,6 +1,6 @@
 #!/usr/bin/env python3
 """Checks the built program's report on large voyages."""
-from report_check import check_report, file_of, read, run, window
+from report_check import check_report, file_of, local, minute_of, read, run, window
 
 
 def world_cruise(leg_count, window_minutes):
@@ -22,6 +22,16 @@ def world_cruise(leg_count, window_minutes):
     return file_of({"min_knots": 8, "max_knots": 22, "tonnes_per_day_at_max": 170}, legs)
 
 
+def booked_cruise(leg_count):
+    """Each port has a second booking, which opens later and lets her leave sooner."""
+    file = world_cruise(leg_count, window_minutes=24 * 60)
+    for leg in file["legs"]:
+        opens = minute_of(leg["windows"][0]["opens"])
+        leg["windows"][0] |= {"leave_from": local(opens + 1500, 60), "leave_by": local(opens + 2400)}
+        leg["windows"].append(window(opens + 300, opens + 900) | {"leave_by": local(opens + 1300, 120)})
+    return file
+
+
 def largest_numbers():
     """The longest leg, the widest range of speeds and the most fuel that a file can give."""
     leg = {"to": "Far", "miles": 25000, "min_stay_minutes": 0}
@@ -31,10 +41,11 @@ def largest_numbers():
 
 def check(file):
     result = run(file)
-    check_report(read(file), result)
+    check_report(read(file), result, run(file, "--calls"))
     assert "\nSaved: " in result.stdout
 
 
 check(world_cruise(leg_count=300, window_minutes=24 * 60))
 check(world_cruise(leg_count=100, window_minutes=7 * 24 * 60))
+check(booked_cruise(leg_count=300))
 check(largest_numbers())

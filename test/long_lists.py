@@ -5,7 +5,7 @@ Each run needs a second or two of processor time, where the square would take ha
 """
 import resource
 
-from report_check import date, file_of, run, window
+from report_check import date, file_of, local, run, window
 
 COUNT = 100_000
 CPU_SECONDS = 15
@@ -30,6 +30,18 @@ def many_windows_and_tides():
     check([LEG | {"windows": windows, "tides": tides}], ends=63, tonnes=0.1)
 
 
+def many_bookings_and_tides():
+    """Every booking is open on every tide, and only the last one lets her leave on a tide."""
+    tides = [window(10 * at + 3, 10 * at + 8) for at in reversed(range(COUNT))]
+    windows = [
+        window(0, 10 * COUNT) | {"leave_from": local(10 * at + 9), "leave_by": local(10 * at + 12)}
+        for at in range(COUNT)
+    ]
+    windows[-1] |= {"leave_from": local(10 * COUNT - 2)}
+    last = LEG | {"windows": [window(0, 20 * COUNT)]}
+    check([LEG | {"windows": windows, "tides": tides}, last], ends=10 * COUNT + 58, tonnes=0.2)
+
+
 def many_legs():
     hours = range(1, 2 * COUNT + 1)
     legs = [LEG | {"windows": [window(60 * hour, 60 * hour)]} for hour in hours]
@@ -43,5 +55,6 @@ def many_slow_zones():
 
 
 many_windows_and_tides()
+many_bookings_and_tides()
 many_legs()
 many_slow_zones()

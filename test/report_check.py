@@ -17,16 +17,20 @@ START = datetime(2027, 1, 1, tzinfo=timezone.utc)
 MINUTE = timedelta(minutes=1)
 ANY_TIME = [(-math.inf, math.inf)]
 
-# `allowed` is when she may arrive, and `exits` is when she may leave. `stretches` has the miles and
-# the limit of the open water, and then of each slow zone.
-Leg = namedtuple("Leg", "to zone_names stretches allowed exits min_stay")
+# `allowed` is when she may arrive, and `exits` is when the tide lets her leave. `stretches` has the
+# miles and the limit of the open water, and then of each slow zone.
+Leg = namedtuple("Leg", "to zone_names stretches allowed exits min_stay bookings")
+# Here `allowed` is when she may arrive under this booking, and `zones` are for the list of calls.
+Booking = namedtuple("Booking", "opens closes allowed leave_from leave_by zones")
+Call = namedtuple("Call", "leaves arrives number")
 Voyage = namedtuple("Voyage", "speeds tonnes_per_day legs")
 
 
-def window(opens, closes):
-    def local(minute):
-        return (START + minute * MINUTE).astimezone(timezone(timedelta(hours=-9.5))).isoformat()
+def local(minute, offset=-570):
+    return (START + minute * MINUTE).astimezone(timezone(offset * MINUTE)).isoformat()
 
+
+def window(opens, closes):
     return {"opens": local(opens), "closes": local(closes)}
 
 
@@ -38,11 +42,26 @@ def exact(number):
     return Fraction(str(number))
 
 
-def spans(windows):
-    def minute(text):
-        return (datetime.fromisoformat(text) - START) // MINUTE
+def minute_of(text):
+    return (datetime.fromisoformat(text) - START) // MINUTE
 
-    return [(minute(each["opens"]), minute(each["closes"])) for each in windows]
+
+def spans(windows):
+    return [(minute_of(each["opens"]), minute_of(each["closes"])) for each in windows]
+
+
+def read_booking(entry, tides):
+    opens, closes = minute_of(entry["opens"]), minute_of(entry["closes"])
+    meetings = [(max(opens, start), min(closes, end)) for start, end in tides]
+    departure = entry.get("leave_from") or entry.get("leave_by") or entry["opens"]
+    return Booking(
+        opens=opens,
+        closes=closes,
+        allowed=[(start, end) for start, end in meetings if start <= end],
+        leave_from=minute_of(entry["leave_from"]) if "leave_from" in entry else -math.inf,
+        leave_by=minute_of(entry["leave_by"]) if "leave_by" in entry else math.inf,
+        zones=[datetime.fromisoformat(text).tzinfo for text in (entry["opens"], departure)],
+    )
 
 
 def read(file):
@@ -52,14 +71,15 @@ def read(file):
         slow = [(exact(zone["miles"]), exact(zone["max_knots"])) for zone in zones]
         open_water = exact(leg["miles"]) - sum(miles for miles, _ in slow)
         tides = spans(leg["tides"]) if "tides" in leg else ANY_TIME
-        meetings = [(max(a, c), min(b, d)) for a, b in spans(leg["windows"]) for c, d in tides]
+        bookings = [read_booking(entry, tides) for entry in leg["windows"]]
         legs.append(Leg(
             to=leg["to"],
             zone_names=[zone["name"] for zone in zones],
             stretches=[(open_water, math.inf)] + slow,
-            allowed=[(opens, closes) for opens, closes in meetings if opens <= closes],
+            allowed=[span for booking in bookings for span in booking.allowed],
             exits=ANY_TIME if leg is file["legs"][-1] else tides,
             min_stay=leg["min_stay_minutes"],
+            bookings=bookings,
         ))
 
     tenths = range(int(exact(ship["min_knots"]) * 10), int(exact(ship["max_knots"]) * 10) + 1)
@@ -68,6 +88,21 @@ def read(file):
 
 def first_within(windows, time):
     return min((max(opens, time) for opens, closes in windows if closes >= time), default=None)
+
+
+def first_exit(leg, booking, arrives):
+    leaves = first_within(leg.exits, max(arrives + leg.min_stay, booking.leave_from))
+    return leaves if leaves is not None and leaves <= booking.leave_by else None
+
+
+def call_at(leg, landfall):
+    """The call that leaves soonest, then enters soonest, then is listed first, or None."""
+    calls = []
+    for number, booking in enumerate(leg.bookings, 1):
+        arrives = first_within(booking.allowed, landfall)
+        if arrives is not None and (leaves := first_exit(leg, booking, arrives)) is not None:
+            calls.append(Call(leaves, arrives, number))
+    return min(calls, default=None)
 
 
 def sailing(leg, knots):
@@ -103,6 +138,12 @@ def old_timetable(voyage):
         if now is None:
             faults.append(f"leg {number}, to {leg.to}, has no tide to leave on")
             now = arrives + leg.min_stay
+
+        exits = [first_exit(leg, each, arrives) for each in leg.bookings if each.opens <= arrives <= each.closes]
+        if exits := [leaves for leaves in exits if leaves is not None]:
+            now = min(exits)
+        else:
+            faults.append(f"leg {number}, to {leg.to}, can't leave within its booking")
         speeds.append(knots)
     return speeds, faults[0] if faults else None
 
@@ -127,31 +168,42 @@ def cells(table):
     return [re.split(r" {2,}", line) for line in table.splitlines()[1:]]
 
 
-def run(file):
-    return subprocess.run([os.environ["PROGRAM"]], input=json.dumps(file), capture_output=True, text=True)
+def run(file, *options):
+    command = [os.environ["PROGRAM"], *options]
+    return subprocess.run(command, input=json.dumps(file), capture_output=True, text=True)
 
 
-def check_report(voyage, result):
+def call_row(leg, call):
+    def shown(minute, zone):
+        return (START + minute * MINUTE).astimezone(zone).isoformat(" ", "minutes")
+
+    times = map(shown, (call.arrives, call.leaves), leg.bookings[call.number - 1].zones)
+    spaced = [f"{text[:-6]} {text[-6:]}" for text in times]
+    return [leg.to, str(call.number), *spaced, hours(call.leaves - call.arrives)]
+
+
+def check_report(voyage, result, call_list):
     """Takes only the new speeds from the report, and works out every other figure for itself.
 
-    Returns the new timetable's fuel and its end.
+    `call_list` is the run with --calls. Returns the new timetable's fuel and its end.
     """
     assert (result.returncode, result.stderr) == (0, ""), result
+    assert (call_list.returncode, call_list.stderr) == (0, ""), call_list
     _, passages, *zone_tables, time_summary, fuel_summary = result.stdout.split("\n\n")
     rows = cells(passages)
     assert len(rows) == len(voyage.legs)
     old_speeds, old_fault = old_timetable(voyage)
 
-    now, sums, new_fuel, old_fuel, zone_rows = 0, [0, 0, 0], 0, 0, []
+    now, sums, new_fuel, old_fuel, zone_rows, call_rows = 0, [0, 0, 0], 0, 0, [], []
     for leg, row, old_knots in zip(voyage.legs, rows, old_speeds):
         # A leg that's all slow zone may be shown below the ship's lowest speed at sea.
         knots = max(Fraction(row[2]), voyage.speeds[0])
         assert knots <= voyage.speeds[-1], row
         landfall = now + sailing(leg, knots)
-        arrives = first_within(leg.allowed, landfall)
-        assert arrives is not None, row
-        leaves = first_within(leg.exits, arrives + leg.min_stay)
-        assert leaves is not None, row
+        call = call_at(leg, landfall)
+        assert call is not None, row
+        arrives, leaves = call.arrives, call.leaves
+        call_rows.append(call_row(leg, call))
 
         burn, old_burn = fuel(voyage, leg, knots), fuel(voyage, leg, old_knots)
         expected = [
@@ -167,6 +219,7 @@ def check_report(voyage, result):
         sums = [total + part for total, part in zip(sums, parts)]
         now, new_fuel, old_fuel = leaves, new_fuel + burn, old_fuel + old_burn
 
+    assert cells(call_list.stdout) == call_rows, (call_list.stdout, call_rows)
     assert [cells(table) for table in zone_tables] == ([zone_rows] if zone_rows else [])
     assert time_summary == (
         f"The voyage takes {hours(now)}: {hours(sums[0])} sailing, {hours(sums[1])} waiting and "
