@@ -60,6 +60,9 @@ pub type Berth { pub readonly to: read Port, tides: Tides, slots: List<Slot> }
     any booking in @to.bookings { slot.is_of(@to, booking) }
   }
   claim every booking in @to.bookings { has_slot(@slots, @to, booking) }
+  claim every later in 0..@slots.size {
+    every at in 0..later { @slots[at].soonest.leaves <= @slots[later].soonest.leaves }
+  }
 
 spec fn Slot.is_of(self, to: Port, booking: Booking) -> Bool {
   @latest.arrives == booking.arrival.closes
@@ -99,7 +102,7 @@ pub fn Berth.new(to: Port) -> Berth {
     if slot.is_in_time(soonest) { slots.push(slot) }
   }
 
-  Berth { to, tides, slots }
+  Berth { to, tides, slots: slots.sorted_by(slot => slot.soonest.leaves) }
 }
 
 // Of the calls that she could make, the one that leaves soonest, and then enters soonest.
@@ -111,6 +114,11 @@ pub fn Berth.soonest_call(self, landfall: Int) -> Call? {
   var best: Call? = none
   for slot in @slots {
     if not slot.is_in_time(unbooked) { continue }
+
+    // Neither this slot nor a later one can do better.
+    if best is some(so_far) and (so_far == unbooked or so_far.leaves < slot.soonest.leaves) {
+      break
+    }
 
     // Both calls suit the tides and the stay, so the later entry and the later exit do too.
     call = Call {
