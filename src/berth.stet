@@ -105,14 +105,38 @@ pub fn Berth.new(to: Port) -> Berth {
   Berth { to, tides, slots: slots.sorted_by(slot => slot.soonest.leaves) }
 }
 
+// She takes the call that leaves sooner, and on a tie the one that enters sooner.
+fn Call.is_as_soon_as(self, other: Call) -> Bool {
+  @leaves < other.leaves or (@leaves == other.leaves and @arrives <= other.arrives)
+}
+
 // Of the calls that she could make, the one that leaves soonest, and then enters soonest.
 pub fn Berth.soonest_call(self, landfall: Int) -> Call? {
   claim if result is some(call) { is_soonest_call(@to, landfall, call.arrives, call.leaves) }
   claim if result is none { is_shut_out(@to, landfall) }
 
   unbooked = try @tides.first_call(landfall, landfall)
+  prove every other: Call {
+    if can_call(@to, landfall, other.arrives, other.leaves) {
+      unbooked.arrives <= other.arrives
+        and unbooked.leaves <= other.leaves
+        and any slot in @slots { slot.spans(other) }
+    }
+  }
+
   var best: Call? = none
-  for slot in @slots {
+  for at, slot in @slots {
+    invariant if best is some(so_far) { can_call(@to, landfall, so_far.arrives, so_far.leaves) }
+    invariant every done in 0..at {
+      every other: Call {
+        if @slots[done].spans(other)
+            and unbooked.arrives <= other.arrives
+            and unbooked.leaves <= other.leaves {
+          best is some(so_far) and so_far.is_as_soon_as(other)
+        }
+      }
+    }
+
     if not slot.is_in_time(unbooked) { continue }
 
     // Neither this slot nor a later one can do better.
@@ -126,10 +150,7 @@ pub fn Berth.soonest_call(self, landfall: Int) -> Call? {
       leaves: max(unbooked.leaves, slot.soonest.leaves),
     }
 
-    if best is some(so_far) and (so_far.leaves, so_far.arrives) <= (call.leaves, call.arrives) {
-      continue
-    }
-
+    if best is some(so_far) and so_far.is_as_soon_as(call) { continue }
     best = call
   }
 

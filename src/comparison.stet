@@ -1,7 +1,7 @@
 // The new timetable beside the old module's, for one voyage.
 import ./orders { Order, as_timetable, can_be_sailed_by }
 import ./pricing { PricedVoyage, has_estimated_fuel, is_same_voyage, price }
-import ./search { Impossible, cheapest_timetable, has_obstacle }
+import ./search { Impossible, calls_soonest, cheapest_timetable, has_obstacle }
 import ./shore { is_old_modules, old_timetable }
 import ./timetable { Fault, Passage, Totals, first_fault, totals }
 import ./timetable { has_sailing_and_stays, fuel_of, is_unbeaten, is_valid }
@@ -16,6 +16,7 @@ pub type Comparison {
   pub readonly old_fuel: Int,
 }
   claim is_valid(@voyage, @new_passages) and is_unbeaten(@voyage, @new_passages)
+  claim calls_soonest(@voyage.legs, @new_passages)
   claim (@old_fault is none) == is_valid(@voyage, @old_passages)
   claim @new_totals.fuel == fuel_of(@new_passages) and @old_fuel == fuel_of(@old_passages)
 
@@ -54,6 +55,16 @@ pub fn compare(asked: Voyage) -> Comparison {
       to.bookings.any(booking => booking.arrival.opens <= passage.arrives <= booking.arrival.closes)
         and to.arrival_tides.any(tide => tide.opens <= passage.arrives <= tide.closes)
         and to.departure_tides.any(tide => tide.opens <= passage.leaves <= tide.closes)
+    }
+  }
+
+  // She never leaves with passengers still ashore, or outstays the booking that she came in on.
+  claim if succeeds {
+    every at, passage in result.new_passages {
+      any booking in asked.legs[at].to.bookings {
+        booking.arrival.opens <= passage.arrives <= booking.arrival.closes
+          and booking.departure.opens <= passage.leaves <= booking.departure.closes
+      }
     }
   }
 

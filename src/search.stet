@@ -69,6 +69,18 @@ spec fn is_departure(departures: [Way], priced: PricedLeg, way: Way) -> Bool {
     )
 }
 
+// At her chosen speed, each call is the one that leaves soonest, and then enters soonest.
+pub spec fn calls_soonest(legs: [PricedLeg], passages: [Passage]) -> Bool {
+  passages.size == legs.size and every at, passage in passages {
+    is_soonest_call(
+      legs[at].leg.to,
+      passage.departs + passage.pace.minutes,
+      passage.arrives,
+      passage.leaves,
+    )
+  }
+}
+
 // The frontiers start with the voyage, and each way in one can be sailed from the one before.
 spec fn are_sound(voyage: PricedVoyage, frontiers: [List<Way>]) -> Bool {
   1 <= frontiers.size <= voyage.legs.size + 1
@@ -170,7 +182,12 @@ fn find_obstacle(landfalls: [Way], to: Port) -> Obstacle {
   soonest = landfalls.map(way => way.time).min() else panic("a ship has at least one speed")
   arrives = first_within(allowed, soonest) else return :too_late(soonest)
   ready = arrives + to.min_stay
-  if first_within(to.departure_tides, ready) is not none { return :no_booking(soonest) }
+  if first_within(to.departure_tides, ready) is some(leaves) {
+    spec call = Call { arrives, leaves }
+    prove is_booked(to.bookings, call.arrives) and suits_port(to, call.arrives, call.leaves)
+    return :no_booking(soonest)
+  }
+
   if ready > any_time.closes { :past_calendar(ready) } else { :no_tide(ready) }
 }
 
@@ -180,6 +197,12 @@ fn passage_of(departures: [Way], priced: PricedLeg, way: Way) -> Passage {
   claim keeps_rules(priced, result)
   claim result.departs == departures[way.previous].time and result.leaves == way.time
   claim result.pace == priced.paces[way.pace]
+  claim is_soonest_call(
+    priced.leg.to,
+    result.departs + result.pace.minutes,
+    result.arrives,
+    result.leaves,
+  )
 
   departs = departures[way.previous].time
   pace = priced.paces[way.pace]
@@ -192,13 +215,14 @@ fn passage_of(departures: [Way], priced: PricedLeg, way: Way) -> Passage {
 fn trace_back(voyage: PricedVoyage, frontiers: [List<Way>], last: Size) -> List<Passage> {
   proved require frontiers.size == voyage.legs.size + 1 and are_sound(voyage, frontiers)
   proved require last < frontiers[voyage.legs.size].size
-  claim is_valid(voyage, result)
+  claim is_valid(voyage, result) and calls_soonest(voyage.legs, result)
   claim fuel_of(result) == frontiers[voyage.legs.size][last].fuel
   claim end_of(voyage.departs, result) == frontiers[voyage.legs.size][last].time
 
   var backward = List<Passage>(), position = last
   for at in reverse 0..voyage.legs.size {
     invariant can_sail(voyage.legs[at..], frontiers[at][position].time, backward.reversed())
+    invariant calls_soonest(voyage.legs[at..], backward.reversed())
     invariant frontiers[at][position].fuel + fuel_of(backward.reversed())
       == frontiers[voyage.legs.size][last].fuel
     invariant end_of(frontiers[at][position].time, backward.reversed())
@@ -214,6 +238,7 @@ fn trace_back(voyage: PricedVoyage, frontiers: [List<Way>], last: Size) -> List<
 
 pub fn cheapest_timetable(voyage: PricedVoyage) -> List<Passage> {
   claim if succeeds { is_valid(voyage, result) and is_unbeaten(voyage, result) }
+  claim if succeeds { calls_soonest(voyage.legs, result) }
   claim if fails {
     every rival: List<Passage> { not is_valid(voyage, rival) }
   }

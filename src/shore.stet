@@ -1,7 +1,7 @@
 // The shore office's old C module, which is in legacy/. shore.c connects it to this port.
 import ./tide_table { TideTable }
 import ./timetable { Passage, end_of }
-import ./voyage { Leg, Port, Ship, Speed, Time, Voyage, Window, is_in, keeps_to_one }
+import ./voyage { Leg, Port, Ship, Speed, Time, Voyage, Window, is_in, keeps_to, keeps_to_one }
 
 pub type Kilograms = Int where it >= 0
 
@@ -38,7 +38,18 @@ fn hold_for_booking(to: Port, answer: Passage) -> Passage {
 
   tides = TideTable(to.departure_tides)
   var first: Time? = none
-  for booking in to.bookings {
+  for at, booking in to.bookings {
+    invariant if first is some(minute) { can_leave(to, answer.arrives, minute) }
+    invariant every done in 0..at {
+      every minute: Int {
+        if keeps_to(to.bookings[done], answer.arrives, minute)
+            and minute - answer.arrives >= to.min_stay
+            and tides.holds(minute) {
+          first is some(soonest) and soonest <= minute
+        }
+      }
+    }
+
     if not booking.arrival.has(answer.arrives) { continue }
     leaves =
       tides.first_from(max(answer.arrives + to.min_stay, booking.departure.opens)) else continue

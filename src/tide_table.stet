@@ -1,5 +1,5 @@
 // A port's tides in order, so that each of many bookings can find its tide quickly.
-import ./voyage { Time, Window, is_in }
+import ./voyage { Time, Window, is_in, is_inside }
 
 // A tide that's inside another is left out, so they close in the order that they open.
 pub type TideTable { tides: List<Window> }
@@ -18,8 +18,17 @@ pub spec fn TideTable.holds(self, time: Int) -> Bool { is_in(@tides, time) }
 pub fn TideTable.new(listed: [Window]) -> TideTable {
   claim every time: Int { result.holds(time) == is_in(listed, time) }
 
+  by_opening = listed.sorted_by(tide => tide.opens)
   var tides = List<Window>()
-  for tide in listed.sorted_by(tide => tide.opens) {
+  for at, tide in by_opening {
+    invariant are_in_order(tides)
+    invariant every kept in tides { listed.has(kept) }
+    invariant every kept in tides {
+      every later in at..by_opening.size { kept.opens <= by_opening[later].opens }
+    }
+
+    invariant every done in 0..at { is_inside(by_opening[done], tides) }
+
     if tides.last() is some(last) and tide.closes <= last.closes { continue }
     tides.push(tide)
   }

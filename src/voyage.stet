@@ -139,7 +139,7 @@ pub fn first_within(windows: [Window], time: Int) -> Time? {
   first
 }
 
-spec fn is_inside(part: Window, windows: [Window]) -> Bool {
+pub spec fn is_inside(part: Window, windows: [Window]) -> Bool {
   any window in windows { window.opens <= part.opens and part.closes <= window.closes }
 }
 
