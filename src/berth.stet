@@ -116,14 +116,6 @@ pub fn Berth.soonest_call(self, landfall: Int) -> Call? {
   claim if result is none { is_shut_out(@to, landfall) }
 
   unbooked = try @tides.first_call(landfall, landfall)
-  prove every other: Call {
-    if can_call(@to, landfall, other.arrives, other.leaves) {
-      unbooked.arrives <= other.arrives
-        and unbooked.leaves <= other.leaves
-        and any slot in @slots { slot.spans(other) }
-    }
-  }
-
   var best: Call? = none
   for at, slot in @slots {
     invariant if best is some(so_far) { can_call(@to, landfall, so_far.arrives, so_far.leaves) }

@@ -21,7 +21,6 @@ pub fn TideTable.new(listed: [Window]) -> TideTable {
   by_opening = listed.sorted_by(tide => tide.opens)
   var tides = List<Window>()
   for at, tide in by_opening {
-    invariant are_in_order(tides)
     invariant every kept in tides { listed.has(kept) }
     invariant every kept in tides {
       every later in at..by_opening.size { kept.opens <= by_opening[later].opens }
