@@ -1,6 +1,6 @@
 import ./comparison { compare }
 import ./samples { Draft, cruise, deep_port, open_leg, voyage_of, window }
-import ./samples { booked_port, booking }
+import ./samples { Limits, booked_port, booking, with_limits }
 import ./voyage { Booking, SlowZone, any_time }
 
 fn report_of(legs: [Leg]) -> Text { render("Home", compare(cruise(legs))) }
@@ -57,8 +57,12 @@ fn outcome(voyage: Voyage) -> Text {
   render(voyage.from, compare(voyage)) catch e { explain(voyage, e) }
 }
 
-test "the order of windows and tides changes nothing that's printed" (drafts: [Draft; 2]) {
+test "the order of windows and tides changes nothing that's printed" (
+  drafts: [Draft; 2],
+  limits: [Limits; 2],
+) {
   var asked = voyage_of(drafts)
+  if each(false, true) { asked = with_limits(asked, limits) }
   for edit leg in asked.legs { leg.open_water += 1 }  // A file can't give a leg of no miles.
 
   var reversed = copy asked
