@@ -2,7 +2,7 @@
 Spreads a cruise's spare time across its sea legs to save fuel. The shore office's old C module
 schedules each leg on its own, aiming for the middle of its arrival window. This command keeps that
 module's fuel estimator, and chooses the speeds and arrival times for the whole voyage, allowing for
-slow zones, tides and minimum stays. It prints the timetable, with both fuel totals.
+slow zones, tides, port bookings and minimum stays. It prints the timetable, with both fuel totals.
 
 ## Running it
 Building needs a C compiler. Keep the folder main.foreign beside the program.
@@ -33,13 +33,28 @@ Saved: 27.445 t (9.1%)
 ```
 With no file, or with `-`, it reads standard input. It exits with 1 if no timetable can keep the
 rules, and says which leg and why. It exits with 2 for a mistake in the command line or the file,
-or if main.foreign is missing, and with 3 if the report couldn't be written.
+or if main.foreign is missing, and with 3 if the output couldn't be written.
 
-The old timetable may not be valid: dawdling to the middle of one window can miss the next. Then its
-total is still shown, with the first rule that it breaks, and it may be lower than the new one.
+The old timetable may not be valid: dawdling to the middle of one window can miss the next, or
+outstay a booking. Then its total is still shown, with the first rule that it breaks, and it may be
+lower than the new one.
+
+With `--calls`, it prints the same plan as a list of calls for the port agents, in place of the report
+and with the same exit codes. Booking is its place in `windows`, from 1, and the times are at the
+offsets in which that booking was written.
+
+    tmp/main --calls examples/funchal.json
+
+```text
+Port    Booking  Arrives                  Leaves                   In port
+Lisbon        1  2027-10-30 09:47 +01:00  2027-10-31 16:00 +00:00    31:13
+Vigo          1  2027-11-01 09:54 +01:00  2027-11-01 14:54 +01:00     5:00
+```
 
 ## The voyage file
-It's JSON, as in [examples/iberia.json](examples/iberia.json). An unknown field is refused.
+It's JSON, as in [examples/iberia.json](examples/iberia.json), or
+[examples/barcelona.json](examples/barcelona.json), which has times to leave. An unknown field is
+refused.
 
 | Field | What it holds |
 |-|-|
@@ -49,8 +64,9 @@ It's JSON, as in [examples/iberia.json](examples/iberia.json). An unknown field 
 | `to` | The port at the leg's end |
 | `miles` | The whole leg, including its slow zones |
 | `slow_zones` | Optional. Each has a `name`, its `miles` and its `max_knots` |
-| `windows` | When the port can take her. Each has `opens` and `closes` |
-| `tides` | Optional, in the same form. She enters and leaves only in these, so list enough to leave on |
+| `windows` | Her bookings. She enters from `opens` to `closes`, and leaves under the same booking |
+| `leave_from`, `leave_by` | Optional, in a booking. The earliest and the latest that she may leave under it |
+| `tides` | Optional. Each has just `opens` and `closes`. She enters and leaves only in these, so list enough to leave on |
 | `min_stay_minutes` | The shortest stay in that port |
 
 Times are whole minutes with an offset, such as `2027-05-01T17:00:00+01:00`, and in UTC they have to
@@ -64,8 +80,11 @@ a ship that can do 0.1 to 100 knots, took 8 seconds.
 
 ## What's proved
 For any voyage once it's been read, whatever figures the C module returns, and for runs that finish:
-- Every arrival is in one of its port's windows. A tidal port is entered on a tide, and left on one
-  unless it's the last.
+- Every call's arrival and departure keep to one and the same booking. A tidal port is entered on a
+  tide, and left on one unless it's the last.
+- At her chosen speed, no booking would let her leave sooner, or leave as soon and enter sooner.
+- The list of calls names the first listed booking that the call keeps to. Its times are the plan's, at
+  that booking's offsets, or in UTC where an offset would take one outside the years 0 to 9999.
 - No stay is shorter than its minimum, and no wait is negative.
 - Each leg's speed is in the ship's range, and the leg has the time that its miles take at that
   speed, keeping to each slow zone's limit. Here and below, that time is the open water's and each
@@ -76,14 +95,17 @@ For any voyage once it's been read, whatever figures the C module returns, and f
 - A voyage is refused only if no such speeds and times can sail it by the end of the year 9999.
 - The reason for a refusal is true of the port that's named: its windows all miss the tide, or no
   allowed window or no tide is left at the time that's given. A port with no tide is never said to
-  have run out of tides.
+  have run out of tides. The bookings are blamed only if, from some time off the port, she could make
+  a call but for their `leave_from` and `leave_by`.
 - Each leg's new fuel is the figure that the C estimator returned for that ship, leg and speed.
-- The old timetable is what the C scheduler returned, leg by leg, for the same voyage. It's called
-  valid exactly when it keeps the same rules, and otherwise its first bad leg is the one named,
-  with a rule that this leg does break.
+- The old timetable is what the C scheduler returned, leg by leg, for the same voyage, except that
+  she leaves at the first minute that the stay, the tide and a booking for her arrival allow, if there
+  is one. It's called valid exactly when it keeps the same rules, and otherwise its first bad leg is
+  the one named, with a rule that this leg does break. Its booking is blamed only if that call keeps
+  to a window, the tides and the stay.
 - The command plans the voyage that it read, and hands that plan to the code that lays out the
-  report. It then exits with 0 if the report was written, with 3 if that failed, and with 1 if the
-  voyage was refused. Apart from `--help`, nothing else gives 0 or 1.
+  report, or with `--calls` the list of calls. It then exits with 0 if that was written, with 3 if
+  writing failed, and with 1 if the voyage was refused. Apart from `--help`, nothing else gives 0 or 1.
 
 So the proofs begin after the file has been turned into a voyage, and end before the plan is turned
 into text. They don't look inside the C module.
@@ -94,22 +116,23 @@ into text. They don't look inside the C module.
 - The C module. The estimator is compared with the cube law, and the scheduler's speeds and times
   with a plain version of the rule in NOTES.md, on drawn legs and voyages. The windows that the
   scheduler is given are proved to hold the right minutes, but which one it aims for is only tested.
-- Reading the file, including that the last port needs no tide to leave, and printing the report.
-  Scripts work out every printed figure from the file, for 1,000 drawn voyages and three large ones.
+- Reading the file, including which offsets a booking has and that the last port needs no tide to
+  leave, and printing the report and the list of calls. Scripts work out every printed figure from the
+  file, for four large voyages and 1,000 drawn ones, each of those with and without limits on leaving.
   For the drawn ones they also find the least fuel and the soonest end by themselves.
-- That she enters and leaves each port as soon as she may, which decides what's counted as waiting
-  and what as time in port.
 - That a refusal names the first leg that can't be sailed, that the time in it is the soonest that
-  she could manage, and that a stay which is said to run past the year 9999 has to.
-- That the order of the windows and tides changes nothing.
-- That with only one speed to choose, 100,000 windows, tides, slow zones or legs take a few seconds.
+  she could manage, and that a stay which is said to run past the year 9999 has to. So that the right
+  reason is chosen, for the soonest that she could get there, is only tested too.
+- That the order of the bookings and tides changes nothing in the report.
+- That with only one speed to choose, 100,000 bookings, tides, slow zones or legs take a few seconds.
 
 That the program doesn't crash or run out of memory isn't proved either.
 
 ## Where things are
 - legacy/ is the old C module. src/shore.stet and src/shore.c call it, in a sandbox.
 - src/voyage.stet describes a voyage, and src/timetable.stet says what makes a timetable valid.
-- src/pricing.stet, src/frontier.stet and src/search.stet find the cheapest one.
+- src/pricing.stet, src/frontier.stet and src/search.stet find the cheapest one. src/berth.stet
+  chooses each call's booking and times, and src/call_list.stet lists them for the agents.
 - src/comparison.stet sets it beside the old one, and states the rules above. src/orders.stet says
   for it what "can be sailed" means.
-- test/report_check.py checks the built program's report, using none of the program's code.
+- test/report_check.py checks the built program's output, using none of the program's code.
