@@ -1,7 +1,12 @@
 # Notes
 
 ## Open questions about the spec
-None.
+The margins ticket can clash with rules 4 and 6, and names neither, so those rules win.
+1. What if a margin can't be had at any speed? By rule 6 the voyage isn't refused. That leg is planned
+   with no margin, and a warning says so. Should she keep part of it, or the voyage be refused?
+2. What if the margins would burn more than a valid old timetable? By rule 4 they give way, the later
+   legs' first, with the same warning. Should an old timetable that lacks a margin count as not valid,
+   so that the margins can be kept whatever they cost?
 
 ## Rules that must always hold
 1. We never arrive outside a port's window, and never enter or leave a tidal port off the tide.
@@ -13,6 +18,9 @@ None.
 6. A voyage that can be sailed within its bookings is never refused.
 7. Every call's arrival and departure keep to one and the same booking, and it's the one that the
    list of calls names.
+8. A margin never moves a booking or a tide, and never shortens a stay.
+9. A voyage with no margins, or with all of them 0, gets the same answers as before there were margins,
+   about as quickly.
 
 ## Other rules
 - A leg has one speed, in tenths of a knot. In a slow zone the ship sails at that or at the limit,
@@ -30,10 +38,18 @@ None.
   as in port.
 - The voyage ends when she leaves the last port, which her booking there has to allow. She needs no
   tide for that.
-- Of the timetables that burn the least, one that ends soonest is chosen. The search is exact, even
-  where that's slow.
-- At her chosen speed she takes the booking that lets her leave soonest, even if she waits outside for
-  it. On a tie she takes the one that lets her enter soonest, and then the first listed.
+- She has a leg's margin in hand if, had that leg alone taken so many minutes longer, she could still
+  have made a call under the same booking. A later tide will do, and waiting outside counts toward it.
+  The margin is only held in reserve, and is added to no time that's shown.
+- Taking the legs in order, each keeps its whole margin if the voyage can be sailed with that and the
+  margins already kept, for no more fuel than a valid old timetable. Otherwise it's planned with no
+  margin, and a line on standard error names the leg. The exit code is still 0.
+- Margins have no part in whether the old timetable is valid, or in whether and why a voyage is refused.
+- Of the timetables with the kept margins in hand, those that burn the least are found, and one that
+  ends soonest is chosen. The search is exact, even where that's slow.
+- At her chosen speed, of the bookings that leave her the kept margin, she takes the one that lets her
+  leave soonest, even if she waits outside for it. On a tie she takes the one that lets her enter
+  soonest, and then the first listed.
 - A leg is refused with "no booking that she can reach lets her leave" only if it could be sailed but
   for its own `leave_from` and `leave_by`.
 - The old module is given the windows already cut down to the tides. It aims for the middle of the
