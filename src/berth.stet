@@ -1,6 +1,6 @@
 // When a ship that's off a port enters it and leaves it again.
 import ./tide_table { TideTable }
-import ./voyage { Booking, Minutes, Port, Time, is_in, keeps_to, keeps_to_one }
+import ./voyage { Booking, Margin, Minutes, Port, Time, is_in, keeps_to }
 
 pub data Call { arrives: Time, leaves: Time }
 
@@ -11,24 +11,42 @@ pub spec fn suits_port(to: Port, arrives: Int, leaves: Int) -> Bool {
     and is_in(to.departure_tides, leaves)
 }
 
-// A ship that's off the port by `landfall` could enter and leave at these times.
-pub spec fn can_call(to: Port, landfall: Int, arrives: Int, leaves: Int) -> Bool {
-  landfall <= arrives
-    and suits_port(to, arrives, leaves)
-    and keeps_to_one(to.bookings, arrives, leaves)
+// Had the sailing taken `margin` minutes longer, she could still have called under this booking.
+pub spec fn has_in_hand(to: Port, booking: Booking, landfall: Int, margin: Int) -> Bool {
+  any late: Call {
+    landfall + margin <= late.arrives
+      and suits_port(to, late.arrives, late.leaves)
+      and keeps_to(booking, late.arrives, late.leaves)
+  }
+}
+
+// A ship that's off the port by `landfall` could enter and leave at these times, under a booking
+// that leaves her the margin.
+pub spec fn can_call(to: Port, landfall: Int, margin: Int, arrives: Int, leaves: Int) -> Bool {
+  landfall <= arrives and suits_port(to, arrives, leaves) and any booking in to.bookings {
+    keeps_to(booking, arrives, leaves) and has_in_hand(to, booking, landfall, margin)
+  }
 }
 
 // No call lets her leave sooner, and none that leaves as soon lets her enter sooner.
-pub spec fn is_soonest_call(to: Port, landfall: Int, arrives: Int, leaves: Int) -> Bool {
-  can_call(to, landfall, arrives, leaves) and every other: Call {
-    if can_call(to, landfall, other.arrives, other.leaves) {
+pub spec fn is_soonest_call(
+  to: Port,
+  landfall: Int,
+  margin: Int,
+  arrives: Int,
+  leaves: Int,
+) -> Bool {
+  can_call(to, landfall, margin, arrives, leaves) and every other: Call {
+    if can_call(to, landfall, margin, other.arrives, other.leaves) {
       leaves < other.leaves or (leaves == other.leaves and arrives <= other.arrives)
     }
   }
 }
 
-pub spec fn is_shut_out(to: Port, landfall: Int) -> Bool {
-  every call: Call { not can_call(to, landfall, call.arrives, call.leaves) }
+pub spec fn is_shut_out(to: Port, landfall: Int, margin: Int) -> Bool {
+  every call: Call {
+    not can_call(to, landfall, margin, call.arrives, call.leaves)
+  }
 }
 
 data Tides { arrival: TideTable, departure: TideTable, min_stay: Minutes }
@@ -110,18 +128,26 @@ fn Call.is_as_soon_as(self, other: Call) -> Bool {
   @leaves < other.leaves or (@leaves == other.leaves and @arrives <= other.arrives)
 }
 
-// Of the calls that she could make, the one that leaves soonest, and then enters soonest.
-pub fn Berth.soonest_call(self, landfall: Int) -> Call? {
-  claim if result is some(call) { is_soonest_call(@to, landfall, call.arrives, call.leaves) }
-  claim if result is none { is_shut_out(@to, landfall) }
+// Of the calls with the margin in hand, the one that leaves soonest, and then enters soonest.
+pub fn Berth.soonest_call(self, landfall: Int, margin: Margin) -> Call? {
+  claim if result is some(call) {
+    is_soonest_call(@to, landfall, margin, call.arrives, call.leaves)
+  }
+
+  claim if result is none { is_shut_out(@to, landfall, margin) }
 
   unbooked = try @tides.first_call(landfall, landfall)
+  delayed = if margin == 0 { unbooked } else { try @tides.first_call(landfall + margin, landfall) }
   var best: Call? = none
   for at, slot in @slots {
-    invariant if best is some(so_far) { can_call(@to, landfall, so_far.arrives, so_far.leaves) }
+    invariant if best is some(so_far) {
+      can_call(@to, landfall, margin, so_far.arrives, so_far.leaves)
+    }
+
     invariant every done in 0..at {
       every other: Call {
         if @slots[done].spans(other)
+            and @slots[done].is_in_time(delayed)
             and unbooked.arrives <= other.arrives
             and unbooked.leaves <= other.leaves {
           best is some(so_far) and so_far.is_as_soon_as(other)
@@ -129,7 +155,8 @@ pub fn Berth.soonest_call(self, landfall: Int) -> Call? {
       }
     }
 
-    if not slot.is_in_time(unbooked) { continue }
+    // The margin only decides which bookings will do. Her times come from her real landfall.
+    if not slot.is_in_time(delayed) { continue }
 
     // Neither this slot nor a later one can do better.
     if best is some(so_far) and (so_far == unbooked or so_far.leaves < slot.soonest.leaves) {
@@ -147,4 +174,32 @@ pub fn Berth.soonest_call(self, landfall: Int) -> Call? {
   }
 
   best
+}
+
+pub spec fn is_under(to: Port, booking: Booking, landfall: Int, margin: Int, call: Call) -> Bool {
+  keeps_to(booking, call.arrives, call.leaves) and has_in_hand(to, booking, landfall, margin)
+}
+
+// The position of the first booking that the call keeps to, and that leaves her the margin.
+pub fn Berth.booking_for(self, landfall: Int, margin: Margin, call: Call) -> Size? {
+  proved require suits_port(@to, call.arrives, call.leaves)
+  claim if result is none {
+    every booking in @to.bookings { not is_under(@to, booking, landfall, margin, call) }
+  }
+
+  claim if result is some(at) {
+    at < @to.bookings.size
+      and is_under(@to, @to.bookings[at], landfall, margin, call)
+      and every earlier in 0..at {
+        not is_under(@to, @to.bookings[earlier], landfall, margin, call)
+      }
+  }
+
+  // This is the call that she would make after the delay, which never brings either time forward.
+  late = try @tides.first_call(max(landfall + margin, call.arrives), call.leaves)
+  @to.bookings.find_where(booking => {
+    [call, late].all(
+      made => booking.arrival.has(made.arrives) and booking.departure.has(made.leaves)
+    )
+  })
 }

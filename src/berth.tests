@@ -1,8 +1,8 @@
 import ./samples { Small, booked_port, booking, window }
 import ./voyage { Booking, Window, any_time }
 
-fn times(to: Port, landfall: Int) -> (Int, Int)? {
-  call = try Berth(to).soonest_call(landfall)
+fn times(to: Port, landfall: Int, margin: Margin = 0) -> (Int, Int)? {
+  call = try Berth(to).soonest_call(landfall, margin)
   (Int(call.arrives), Int(call.leaves))
 }
 
@@ -29,16 +29,40 @@ test "a booking that's too short for the stay or the tide is passed over" {
   expect times(booked_port(bookings, min_stay: 30, tides), 0) == (700, 730)
 }
 
+test "exactly the margin is enough, before closes and before leave_by" {
+  limited = each(booking(window(100, 200)), booking(window(100, 900), leave_by: 260))
+  to = booked_port([limited], min_stay: 60)
+  expect [170, 171].map(landfall => times(to, landfall, 30)) == [(170, 230), none]
+}
+
+test "waiting outside counts toward the margin" {
+  to = booked_port([booking(window(200, 200))])
+  expect [80, 81].map(landfall => times(to, landfall, 120)) == [(200, 200), none]
+}
+
+test "a later tide leaves her the margin only if it's under the same booking" {
+  tides = [window(100, 110), window(800, 810)]
+  expect times(booked_port([booking(window(0, 800))], 0, tides), 100, 30) == (100, 100)
+  bookings = [booking(window(0, 799)), booking(window(800, 900))]
+  expect times(booked_port(bookings, 0, tides), 100, 30) == (800, 800)
+}
+
+test "she lacks the margin if the delay would cost her the tide to leave on" {
+  to = booked_port([booking(window(0, 200), leave_by: 799)], 60, [window(0, 180), window(800, 810)])
+  expect [90, 91].map(landfall => times(to, landfall, 30)) == [(90, 150), none]
+}
+
 fn model_has(span: Window, minute: Int) -> Bool { span.opens <= minute and minute <= span.closes }
 
 // The ticket's rule. It tries every minute to leave, then every minute to enter, then every
-// booking.
-fn model_choice(to: Port, landfall: Int) -> (Int, Int, Int)? {
+// booking of those that are `usable`.
+fn model_choice(to: Port, landfall: Int, usable: [Int]) -> (Int, Int, Int)? {
   for leaves in landfall..=60 {
     if not to.departure_tides.any(tide => model_has(tide, leaves)) { continue }
     for arrives in landfall..=leaves - to.min_stay {
       if not to.arrival_tides.any(tide => model_has(tide, arrives)) { continue }
-      for at, booked in to.bookings {
+      for at in usable {
+        booked = to.bookings[at]
         if model_has(booked.arrival, arrives) and model_has(booked.departure, leaves) {
           return (arrives, leaves, at)
         }
@@ -55,6 +79,7 @@ test "it takes the booking and the times that trying every minute does" (
   drafts: List<((Small, Small), (Small, Small)?)>,
   drawn_tides: List<(Small, Small)>,
   stay: Small,
+  drawn_margin: Small,
 ) {
   bookings = drafts.map(((arrival, departure)) => Booking {
     arrival: span_of(arrival),
@@ -63,11 +88,16 @@ test "it takes the booking and the times that trying every minute does" (
 
   tides: List<Window> = if each(true, false) { drawn_tides.map(span_of) } else { [any_time] }
   to = booked_port(bookings, stay, tides)
+  margin = each(0, drawn_margin)
   for landfall in 0..=46 {
-    choice = times(to, landfall).map(((arrives, leaves)) => {
-      (arrives, leaves, Int(to.find_booking(arrives, leaves) else panic("a call has a booking")))
+    choice = times(to, landfall, margin).map(((arrives, leaves)) => {
+      taken = Berth(to).booking_for(landfall, margin, Call { arrives, leaves })
+      (arrives, leaves, Int(taken else panic("a call has a booking")))
     })
 
-    expect choice == model_choice(to, landfall)
+    usable = List
+      .filled_by(bookings.size, at => Int(at))
+      .filter(at => model_choice(to, landfall + margin, [at]) is not none)
+    expect choice == model_choice(to, landfall, usable)
   }
 }

@@ -35,7 +35,7 @@ pub spec fn has_obstacle(to: Port, obstacle: Obstacle) -> Bool {
       and every tide in to.departure_tides { tide.closes < ready }
     :past_calendar(ready) => ready > any_time.closes
     // She could make a call, but for the bookings' limits on leaving.
-    :no_booking(landfall) => is_shut_out(to, landfall) and any call: Call {
+    :no_booking(landfall) => is_shut_out(to, landfall, 0) and any call: Call {
       landfall <= call.arrives
         and is_booked(to.bookings, call.arrives)
         and suits_port(to, call.arrives, call.leaves)
@@ -57,7 +57,7 @@ spec fn is_landfall(departures: [Way], priced: PricedLeg, way: Way) -> Bool {
 
 // A ship that's off the port by `landfall` can leave it at `leaves`, and no sooner.
 spec fn is_soonest_exit(to: Port, landfall: Int, leaves: Int) -> Bool {
-  any arrives: Int { is_soonest_call(to, landfall, arrives, leaves) }
+  any arrives: Int { is_soonest_call(to, landfall, 0, arrives, leaves) }
 }
 
 spec fn is_departure(departures: [Way], priced: PricedLeg, way: Way) -> Bool {
@@ -75,6 +75,7 @@ pub spec fn calls_soonest(legs: [PricedLeg], passages: [Passage]) -> Bool {
     is_soonest_call(
       legs[at].leg.to,
       passage.departs + passage.pace.minutes,
+      0,
       passage.arrives,
       passage.leaves,
     )
@@ -156,7 +157,7 @@ fn call_at(landfalls: [Way], to: Port) -> List<Way> {
 
   claim every landfall in landfalls {
     every call: Call {
-      if can_call(to, landfall.time, call.arrives, call.leaves) {
+      if can_call(to, landfall.time, 0, call.arrives, call.leaves) {
         covers(result, call.leaves, landfall.fuel)
       }
     }
@@ -165,7 +166,7 @@ fn call_at(landfalls: [Way], to: Port) -> List<Way> {
   port_berth = Berth(to)
   var departures = List<Way>()
   for landfall in landfalls {
-    call = port_berth.soonest_call(landfall.time) else continue
+    call = port_berth.soonest_call(landfall.time, 0) else continue
     frontier.add(edit departures, Way { ..landfall, time: call.leaves })
   }
 
@@ -174,7 +175,7 @@ fn call_at(landfalls: [Way], to: Port) -> List<Way> {
 
 // Why none of the landfalls leads on from the port.
 fn find_obstacle(landfalls: [Way], to: Port) -> Obstacle {
-  proved require every landfall in landfalls { is_shut_out(to, landfall.time) }
+  proved require every landfall in landfalls { is_shut_out(to, landfall.time, 0) }
   claim has_obstacle(to, result)
 
   allowed = to.allowed_windows()
@@ -200,13 +201,14 @@ fn passage_of(departures: [Way], priced: PricedLeg, way: Way) -> Passage {
   claim is_soonest_call(
     priced.leg.to,
     result.departs + result.pace.minutes,
+    0,
     result.arrives,
     result.leaves,
   )
 
   departs = departures[way.previous].time
   pace = priced.paces[way.pace]
-  call = Berth(priced.leg.to).soonest_call(departs + pace.minutes)
+  call = Berth(priced.leg.to).soonest_call(departs + pace.minutes, 0)
     else panic("a way only leaves a port that it could call at")
   Passage { departs, pace, arrives: call.arrives, leaves: call.leaves }
 }

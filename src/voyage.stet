@@ -12,6 +12,7 @@ pub type DailyBurn = Int where 1 <= it <= 10_000_000  // Kilograms a day.
 // Minutes since the start of 1970 in UTC, in the years 0 to 9999.
 pub type Time = Int where earliest <= it <= latest
 pub type Minutes = Int where 0 <= it <= latest - earliest
+pub type Margin = Int where 0 <= it <= 1440  // Minutes in hand for the weather.
 
 const earliest = -1_036_120_320
 const latest = 4_223_371_679
