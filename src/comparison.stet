@@ -5,18 +5,19 @@ import ./search { Impossible, calls_soonest, cheapest_timetable, has_obstacle }
 import ./shore { is_old_modules, old_timetable }
 import ./timetable { Fault, Passage, Totals, first_fault, totals }
 import ./timetable { has_sailing_and_stays, fuel_of, is_unbeaten, is_valid }
-import ./voyage { Voyage }
+import ./voyage { Margin, Voyage }
 
 pub type Comparison {
   pub readonly voyage: PricedVoyage,
+  pub readonly margins: List<Margin>,  // What the new timetable has in hand on each leg.
   pub readonly new_passages: List<Passage>,
   pub readonly old_passages: List<Passage>,
   pub readonly old_fault: Fault?,  // The first rule that the old timetable breaks.
   pub readonly new_totals: Totals,
   pub readonly old_fuel: Int,
 }
-  claim is_valid(@voyage, @new_passages) and is_unbeaten(@voyage, @new_passages)
-  claim calls_soonest(@voyage.legs, @new_passages)
+  claim is_valid(@voyage, @new_passages) and is_unbeaten(@voyage, @margins, @new_passages)
+  claim calls_soonest(@voyage.legs, @margins, @new_passages)
   claim (@old_fault is none) == is_valid(@voyage, @old_passages)
   claim @new_totals.fuel == fuel_of(@new_passages) and @old_fuel == fuel_of(@old_passages)
 
@@ -104,7 +105,7 @@ pub fn compare(asked: Voyage) -> Comparison {
 
   // If she is kept at home, the reason that's given is true of the port that's named.
   claim if fails Impossible { leg, obstacle } {
-    leg < asked.legs.size and has_obstacle(asked.legs[leg].to, obstacle)
+    leg < asked.legs.size and has_obstacle(asked.legs[leg].to, 0, obstacle)
   }
 
   voyage = price(asked)
@@ -112,10 +113,11 @@ pub fn compare(asked: Voyage) -> Comparison {
     if can_be_sailed_by(asked, orders) { is_valid(voyage, as_timetable(asked, voyage, orders)) }
   }
 
-  new_passages = cheapest_timetable(voyage)
+  margins = List.filled(voyage.legs.size, Margin(0))
+  new_passages = cheapest_timetable(voyage, margins)
   old_passages = old_timetable(asked)
   old_fault = first_fault(voyage, old_passages)
   new_totals = totals(new_passages)
   old_fuel = totals(old_passages).fuel
-  Comparison { voyage, new_passages, old_passages, old_fault, new_totals, old_fuel }
+  Comparison { voyage, margins, new_passages, old_passages, old_fault, new_totals, old_fuel }
 }

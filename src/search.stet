@@ -1,4 +1,4 @@
-// Finds the timetable that burns the least fuel.
+// Finds the timetable that burns the least fuel, with a given margin in hand on each leg.
 //
 // It goes from port to port, keeping the frontier of the times at which the ship can leave and the
 // fuel that each takes. Then it traces the cheapest way back from the last port. It assumes nothing
@@ -7,7 +7,8 @@ import ./berth { Berth, Call, can_call, is_shut_out, is_soonest_call, suits_port
 import ./frontier { Way, covers }
 import ./pricing { PricedLeg, PricedVoyage }
 import ./timetable { Passage, can_sail, end_of, fuel_of, is_unbeaten, is_valid, keeps_rules }
-import ./voyage { Port, Time, any_time, first_within, is_booked, is_in, is_off_tide }
+import ./timetable { has_margin, has_margins }
+import ./voyage { Margin, Port, Time, any_time, first_within, is_booked, is_in, is_off_tide }
 
 // No timetable gets past the port at the end of this leg.
 pub data Impossible { leg: Size, obstacle: Obstacle }
@@ -25,7 +26,7 @@ spec fn lets_in(to: Port, time: Int) -> Bool {
 }
 
 // What the user is told is true of the port.
-pub spec fn has_obstacle(to: Port, obstacle: Obstacle) -> Bool {
+pub spec fn has_obstacle(to: Port, margin: Int, obstacle: Obstacle) -> Bool {
   match obstacle {
     :windows_miss_tides => every time: Int { not lets_in(to, time) }
     :too_late(landfall) => every time: Int {
@@ -34,8 +35,8 @@ pub spec fn has_obstacle(to: Port, obstacle: Obstacle) -> Bool {
     :no_tide(ready) => is_off_tide(to.departure_tides, ready)
       and every tide in to.departure_tides { tide.closes < ready }
     :past_calendar(ready) => ready > any_time.closes
-    // She could make a call, but for the bookings' limits on leaving.
-    :no_booking(landfall) => is_shut_out(to, landfall, 0) and any call: Call {
+    // She could make a call, but for the bookings' limits on leaving and the margin.
+    :no_booking(landfall) => is_shut_out(to, landfall, margin) and any call: Call {
       landfall <= call.arrives
         and is_booked(to.bookings, call.arrives)
         and suits_port(to, call.arrives, call.leaves)
@@ -56,26 +57,28 @@ spec fn is_landfall(departures: [Way], priced: PricedLeg, way: Way) -> Bool {
 }
 
 // A ship that's off the port by `landfall` can leave it at `leaves`, and no sooner.
-spec fn is_soonest_exit(to: Port, landfall: Int, leaves: Int) -> Bool {
-  any arrives: Int { is_soonest_call(to, landfall, 0, arrives, leaves) }
+spec fn is_soonest_exit(to: Port, landfall: Int, margin: Int, leaves: Int) -> Bool {
+  any arrives: Int { is_soonest_call(to, landfall, margin, arrives, leaves) }
 }
 
-spec fn is_departure(departures: [Way], priced: PricedLeg, way: Way) -> Bool {
+spec fn is_departure(departures: [Way], priced: PricedLeg, margin: Int, way: Way) -> Bool {
   follows(departures, priced, way)
     and is_soonest_exit(
       priced.leg.to,
       departures[way.previous].time + priced.paces[way.pace].minutes,
+      margin,
       way.time,
     )
 }
 
-// At her chosen speed, each call is the one that leaves soonest, and then enters soonest.
-pub spec fn calls_soonest(legs: [PricedLeg], passages: [Passage]) -> Bool {
-  passages.size == legs.size and every at, passage in passages {
+// At her chosen speed, each call has its margin, and of those that do it's the one that leaves
+// soonest, and then enters soonest.
+pub spec fn calls_soonest(legs: [PricedLeg], margins: [Margin], passages: [Passage]) -> Bool {
+  margins.size == legs.size and passages.size == legs.size and every at, passage in passages {
     is_soonest_call(
       legs[at].leg.to,
       passage.departs + passage.pace.minutes,
-      0,
+      margins[at],
       passage.arrives,
       passage.leaves,
     )
@@ -83,19 +86,24 @@ pub spec fn calls_soonest(legs: [PricedLeg], passages: [Passage]) -> Bool {
 }
 
 // The frontiers start with the voyage, and each way in one can be sailed from the one before.
-spec fn are_sound(voyage: PricedVoyage, frontiers: [List<Way>]) -> Bool {
-  1 <= frontiers.size <= voyage.legs.size + 1
+spec fn are_sound(voyage: PricedVoyage, margins: [Margin], frontiers: [List<Way>]) -> Bool {
+  margins.size == voyage.legs.size
+    and 1 <= frontiers.size <= voyage.legs.size + 1
     and (every way in frontiers[0] { way.time == voyage.departs and way.fuel == 0 })
     and every at in 0..frontiers.size - 1 {
-      every way in frontiers[at + 1] { is_departure(frontiers[at], voyage.legs[at], way) }
+      every way in frontiers[at + 1] {
+        is_departure(frontiers[at], voyage.legs[at], margins[at], way)
+      }
     }
 }
 
 // Whatever passage follows one of the departures, some way in `next` does at least as well.
-spec fn misses_nothing(departures: [Way], priced: PricedLeg, next: [Way]) -> Bool {
+spec fn misses_nothing(departures: [Way], priced: PricedLeg, margin: Int, next: [Way]) -> Bool {
   every way in departures {
     every passage: Passage {
-      if way.time <= passage.departs and keeps_rules(priced, passage) {
+      if way.time <= passage.departs
+          and keeps_rules(priced, passage)
+          and has_margin(priced.leg.to, margin, passage) {
         covers(next, passage.leaves, way.fuel + passage.pace.fuel)
       }
     }
@@ -103,24 +111,33 @@ spec fn misses_nothing(departures: [Way], priced: PricedLeg, next: [Way]) -> Boo
 }
 
 // The frontiers start with the voyage, and none leaves out a way that's worth keeping.
-spec fn are_complete(voyage: PricedVoyage, frontiers: [List<Way>]) -> Bool {
-  1 <= frontiers.size <= voyage.legs.size + 1
+spec fn are_complete(voyage: PricedVoyage, margins: [Margin], frontiers: [List<Way>]) -> Bool {
+  margins.size == voyage.legs.size
+    and 1 <= frontiers.size <= voyage.legs.size + 1
     and covers(frontiers[0], voyage.departs, 0)
     and every at in 0..frontiers.size - 1 {
-      misses_nothing(frontiers[at], voyage.legs[at], frontiers[at + 1])
+      misses_nothing(frontiers[at], voyage.legs[at], margins[at], frontiers[at + 1])
     }
 }
 
-// At each port, the frontier does at least as well as any valid timetable has so far.
-proof fn keeps_up(voyage: PricedVoyage, frontiers: [List<Way>], rival: [Passage], at: Int) {
-  require are_complete(voyage, frontiers), is_valid(voyage, rival), 0 <= at < frontiers.size
+// At each port, the frontier does at least as well as any valid timetable with the margins has so
+// far.
+proof fn keeps_up(
+  voyage: PricedVoyage,
+  margins: [Margin],
+  frontiers: [List<Way>],
+  rival: [Passage],
+  at: Int,
+) {
+  require are_complete(voyage, margins, frontiers), 0 <= at < frontiers.size
+  require is_valid(voyage, rival), has_margins(voyage, margins, rival)
   claim covers(
     frontiers[at],
     if at == 0 { voyage.departs } else { rival[at - 1].leaves },
     fuel_of(rival[..at]),
   )
 
-  if at > 0 { keeps_up(voyage, frontiers, rival, at - 1) }
+  if at > 0 { keeps_up(voyage, margins, frontiers, rival, at - 1) }
 }
 
 // The ways to get to the approach of the leg's port.
@@ -148,16 +165,17 @@ fn sail(departures: [Way], priced: PricedLeg) -> List<Way> {
 }
 
 // The ways to leave the port again. Arriving or leaving later than she has to never helps.
-fn call_at(landfalls: [Way], to: Port) -> List<Way> {
+fn call_at(landfalls: [Way], to: Port, margin: Margin) -> List<Way> {
   claim every way in result {
     any landfall in landfalls {
-      way == Way { ..landfall, time: way.time } and is_soonest_exit(to, landfall.time, way.time)
+      way == Way { ..landfall, time: way.time }
+        and is_soonest_exit(to, landfall.time, margin, way.time)
     }
   }
 
   claim every landfall in landfalls {
     every call: Call {
-      if can_call(to, landfall.time, 0, call.arrives, call.leaves) {
+      if can_call(to, landfall.time, margin, call.arrives, call.leaves) {
         covers(result, call.leaves, landfall.fuel)
       }
     }
@@ -166,7 +184,7 @@ fn call_at(landfalls: [Way], to: Port) -> List<Way> {
   port_berth = Berth(to)
   var departures = List<Way>()
   for landfall in landfalls {
-    call = port_berth.soonest_call(landfall.time, 0) else continue
+    call = port_berth.soonest_call(landfall.time, margin) else continue
     frontier.add(edit departures, Way { ..landfall, time: call.leaves })
   }
 
@@ -174,9 +192,9 @@ fn call_at(landfalls: [Way], to: Port) -> List<Way> {
 }
 
 // Why none of the landfalls leads on from the port.
-fn find_obstacle(landfalls: [Way], to: Port) -> Obstacle {
-  proved require every landfall in landfalls { is_shut_out(to, landfall.time, 0) }
-  claim has_obstacle(to, result)
+fn find_obstacle(landfalls: [Way], to: Port, margin: Margin) -> Obstacle {
+  proved require every landfall in landfalls { is_shut_out(to, landfall.time, margin) }
+  claim has_obstacle(to, margin, result)
 
   allowed = to.allowed_windows()
   if allowed.is_empty() { return :windows_miss_tides }
@@ -193,77 +211,92 @@ fn find_obstacle(landfalls: [Way], to: Port) -> Obstacle {
 }
 
 // The passage by which `way` follows from one of the departures.
-fn passage_of(departures: [Way], priced: PricedLeg, way: Way) -> Passage {
-  proved require is_departure(departures, priced, way)
+fn passage_of(departures: [Way], priced: PricedLeg, margin: Margin, way: Way) -> Passage {
+  proved require is_departure(departures, priced, margin, way)
   claim keeps_rules(priced, result)
   claim result.departs == departures[way.previous].time and result.leaves == way.time
   claim result.pace == priced.paces[way.pace]
   claim is_soonest_call(
     priced.leg.to,
     result.departs + result.pace.minutes,
-    0,
+    margin,
     result.arrives,
     result.leaves,
   )
 
   departs = departures[way.previous].time
   pace = priced.paces[way.pace]
-  call = Berth(priced.leg.to).soonest_call(departs + pace.minutes, 0)
+  call = Berth(priced.leg.to).soonest_call(departs + pace.minutes, margin)
     else panic("a way only leaves a port that it could call at")
   Passage { departs, pace, arrives: call.arrives, leaves: call.leaves }
 }
 
 // There's a frontier for the start, and one for each leg. `last` is a position in the last of them.
-fn trace_back(voyage: PricedVoyage, frontiers: [List<Way>], last: Size) -> List<Passage> {
-  proved require frontiers.size == voyage.legs.size + 1 and are_sound(voyage, frontiers)
+fn trace_back(
+  voyage: PricedVoyage,
+  margins: [Margin],
+  frontiers: [List<Way>],
+  last: Size,
+) -> List<Passage> {
+  proved require frontiers.size == voyage.legs.size + 1 and are_sound(voyage, margins, frontiers)
   proved require last < frontiers[voyage.legs.size].size
-  claim is_valid(voyage, result) and calls_soonest(voyage.legs, result)
+  claim is_valid(voyage, result) and calls_soonest(voyage.legs, margins, result)
   claim fuel_of(result) == frontiers[voyage.legs.size][last].fuel
   claim end_of(voyage.departs, result) == frontiers[voyage.legs.size][last].time
 
   var backward = List<Passage>(), position = last
   for at in reverse 0..voyage.legs.size {
     invariant can_sail(voyage.legs[at..], frontiers[at][position].time, backward.reversed())
-    invariant calls_soonest(voyage.legs[at..], backward.reversed())
+    invariant calls_soonest(voyage.legs[at..], margins[at..], backward.reversed())
     invariant frontiers[at][position].fuel + fuel_of(backward.reversed())
       == frontiers[voyage.legs.size][last].fuel
     invariant end_of(frontiers[at][position].time, backward.reversed())
       == frontiers[voyage.legs.size][last].time
 
     way = frontiers[at + 1][position]
-    backward.push(passage_of(frontiers[at], voyage.legs[at], way))
+    backward.push(passage_of(frontiers[at], voyage.legs[at], margins[at], way))
     position = way.previous
   }
 
   backward.reversed()
 }
 
-pub fn cheapest_timetable(voyage: PricedVoyage) -> List<Passage> {
-  claim if succeeds { is_valid(voyage, result) and is_unbeaten(voyage, result) }
-  claim if succeeds { calls_soonest(voyage.legs, result) }
+pub fn cheapest_timetable(voyage: PricedVoyage, margins: [Margin]) -> List<Passage> {
+  require margins.size == voyage.legs.size
+  claim if succeeds {
+    is_valid(voyage, result) and is_unbeaten(voyage, margins, result)
+  }
+
+  claim if succeeds { calls_soonest(voyage.legs, margins, result) }
   claim if fails {
-    every rival: List<Passage> { not is_valid(voyage, rival) }
+    every rival: List<Passage> {
+      not (is_valid(voyage, rival) and has_margins(voyage, margins, rival))
+    }
   }
 
   claim if fails Impossible { leg, obstacle } {
-    leg < voyage.legs.size and has_obstacle(voyage.legs[leg].leg.to, obstacle)
+    leg < voyage.legs.size and has_obstacle(voyage.legs[leg].leg.to, margins[leg], obstacle)
   }
 
   var frontiers: List<List<Way>> = [[Way { time: voyage.departs, fuel: 0, previous: 0, pace: 0 }]]
   for at, priced in voyage.legs {
     // Soundness makes the answer valid, and completeness makes it the cheapest.
-    invariant frontiers.size == at + 1 and are_sound(voyage, frontiers)
-    invariant are_complete(voyage, frontiers)  // `keeps_up` needs this.
+    invariant frontiers.size == at + 1 and are_sound(voyage, margins, frontiers)
+    invariant are_complete(voyage, margins, frontiers)  // `keeps_up` needs this.
 
     landfalls = sail(frontiers[at], priced)
-    departures = call_at(landfalls, priced.leg.to)
-    prove misses_nothing(frontiers[at], priced, departures)
+    departures = call_at(landfalls, priced.leg.to, margins[at])
+    prove misses_nothing(frontiers[at], priced, margins[at], departures)
     if departures.is_empty() {
-      prove every rival: List<Passage> { not is_valid(voyage, rival) } by {
-        if is_valid(voyage, rival) { keeps_up(voyage, frontiers, rival, at) }
+      prove every rival: List<Passage> {
+        not (is_valid(voyage, rival) and has_margins(voyage, margins, rival))
+      } by {
+        if is_valid(voyage, rival) and has_margins(voyage, margins, rival) {
+          keeps_up(voyage, margins, frontiers, rival, at)
+        }
       }
 
-      fail Impossible { leg: at, obstacle: find_obstacle(landfalls, priced.leg.to) }
+      fail Impossible { leg: at, obstacle: find_obstacle(landfalls, priced.leg.to, margins[at]) }
     }
 
     frontiers.push(departures)
@@ -272,12 +305,14 @@ pub fn cheapest_timetable(voyage: PricedVoyage) -> List<Passage> {
   endings = frontiers[voyage.legs.size]
   best = endings.find_min_by(way => (way.fuel, way.time)) else panic("no frontier is empty")
   prove every rival: List<Passage> {
-    if is_valid(voyage, rival) {
+    if is_valid(voyage, rival) and has_margins(voyage, margins, rival) {
       covers(endings, end_of(voyage.departs, rival), fuel_of(rival))
     }
   } by {
-    if is_valid(voyage, rival) { keeps_up(voyage, frontiers, rival, voyage.legs.size) }
+    if is_valid(voyage, rival) and has_margins(voyage, margins, rival) {
+      keeps_up(voyage, margins, frontiers, rival, voyage.legs.size)
+    }
   }
 
-  trace_back(voyage, frontiers, best)
+  trace_back(voyage, margins, frontiers, best)
 }

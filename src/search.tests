@@ -1,10 +1,13 @@
 import ./pricing { price }
 import ./samples { Draft, cruise, deep_port, open_leg, tidal_port, voyage_of, window }
-import ./samples { Limits, booked_port, booking, with_limits }
+import ./samples { Limits, Small, booked_port, booking, with_limits }
 import ./timetable { first_fault, totals }
-import ./voyage { Leg, Voyage, Window, any_time }
+import ./voyage { Booking, Leg, Voyage, Window, any_time }
 
-fn plan(legs: [Leg]) -> List<Passage> { cheapest_timetable(price(cruise(legs))) }
+fn plan(legs: [Leg], margin: Margin = 0) -> List<Passage> {
+  cheapest_timetable(price(cruise(legs)), List.filled(legs.size, margin))
+}
+
 fn speeds(passages: [Passage]) -> List<Int> { passages.map(passage => Int(passage.pace.speed)) }
 
 test "spare time is spread so that the speed is steady" {
@@ -34,7 +37,7 @@ test "she waits outside for a window, and in port for a tide" {
 test "of the speeds that burn the same, it takes the one that ends soonest" {
   var asked = cruise([open_leg(1000, deep_port([any_time]))])
   asked.ship.burn_at_max_speed = 24  // The leg rounds to 1 kg up to 10.9 knots, and to 2 at 11.
-  expect cheapest_timetable(price(asked)).map(passage => (passage.pace.speed, passage.leaves))
+  expect cheapest_timetable(price(asked), [0]).map(passage => (passage.pace.speed, passage.leaves))
     == [(109, 551)]
 }
 
@@ -86,6 +89,19 @@ test "she can't enter on one booking and leave on another" {
   }
 }
 
+test "she hurries for a margin, which isn't added to her times or carried to the next leg" {
+  first = open_leg(1000, deep_port([window(0, 600)], min_stay: 100))
+  second = open_leg(1000, deep_port([window(0, 1300)]))
+  expect plan([first, second], 100).map(passage => (passage.arrives, passage.leaves))
+    == [(500, 600), (1200, 1200)]
+}
+
+test "a margin can be had flat out, but not a minute more" {
+  legs = [open_leg(1000, deep_port([window(0, 330)]))]
+  expect speeds(plan(legs, 30)) == [200]
+  expect plan(legs, 31) fails Impossible { leg: 0, .. }
+}
+
 fn obstacle_at(to: Port) -> Obstacle? {
   _ = plan([open_leg(1000, to)]) catch e { return e.obstacle }
   none
@@ -104,32 +120,41 @@ fn model_allows(windows: [Window], minute: Int) -> Bool {
   windows.any(each_window => each_window.opens <= minute and minute <= each_window.closes)
 }
 
-// The least fuel of any timetable and the soonest end for that fuel, or none if there's no
-// timetable. It tries every wait, every booking and every stay.
-fn model_best(voyage: PricedVoyage) -> (Int, Int)? {
+// Every pair of minutes at which she may enter and leave under the booking.
+fn model_calls(to: Port, booked: Booking) -> List<(Int, Int)> {
   horizon = 100
+  var calls = List<(Int, Int)>()
+  for arrives in booked.arrival.opens..=booked.arrival.closes {
+    if not model_allows(to.arrival_tides, arrives) { continue }
+    for leaves in arrives + to.min_stay..horizon {
+      if model_allows([booked.departure], leaves) and model_allows(to.departure_tides, leaves) {
+        calls.push((arrives, leaves))
+      }
+    }
+  }
+
+  calls
+}
+
+// The least fuel of any timetable with the margins and the soonest end for that fuel, or none if
+// there's no such timetable. It tries every wait, every booking and every stay.
+fn model_best(voyage: PricedVoyage, margins: [Margin]) -> (Int, Int)? {
   var leaving = Map.of_pairs([(0, 0)])
-  for priced in voyage.legs {
-    to = priced.leg.to
-    var arriving = Map<Int, Int>()
+  for at, priced in voyage.legs {
+    var landfalls = Map<Int, Int>()
     for departs, fuel in leaving {
       for pace in priced.paces {
-        for minute in departs + pace.minutes..horizon {
-          if model_allows(to.arrival_tides, minute) {
-            keep_least(edit arriving, minute, fuel + pace.fuel)
-          }
-        }
+        keep_least(edit landfalls, departs + pace.minutes, fuel + pace.fuel)
       }
     }
 
     leaving = Map()
-    for booked in to.bookings {
-      for arrives, fuel in arriving {
-        if not model_allows([booked.arrival], arrives) { continue }
-        for minute in arrives + to.min_stay..horizon {
-          if model_allows([booked.departure], minute) and model_allows(to.departure_tides, minute) {
-            keep_least(edit leaving, minute, fuel)
-          }
+    for booked in priced.leg.to.bookings {
+      calls = model_calls(priced.leg.to, booked)
+      for landfall, fuel in landfalls {
+        if not calls.any(((arrives, _)) => arrives >= landfall + margins[at]) { continue }
+        for (arrives, leaves) in calls {
+          if arrives >= landfall { keep_least(edit leaving, leaves, fuel) }
         }
       }
     }
@@ -143,15 +168,16 @@ fn keep_least(edit fuels: Map<Int, Int>, minute: Int, fuel: Int) {
   least = min(least, fuel)
 }
 
-fn expect_model_best(take asked: Voyage, burn: Int) {
+fn expect_model_best(take asked: Voyage, burn: Int, drawn: [Small] = [0, 0, 0]) {
   asked.ship.burn_at_max_speed = burn
   voyage = price(asked)
-  best = model_best(voyage) else {
-    expect cheapest_timetable(voyage) fails Impossible { .. }
+  margins = drawn[..asked.legs.size].map(minutes => Margin(minutes))
+  best = model_best(voyage, margins) else {
+    expect cheapest_timetable(voyage, margins) fails Impossible { .. }
     return
   }
 
-  passages = cheapest_timetable(voyage)
+  passages = cheapest_timetable(voyage, margins)
   expect first_fault(voyage, passages) is none
   expect (totals(passages).fuel, passages[passages.size - 1].leaves) == best
 }
@@ -164,4 +190,10 @@ test "it finds what trying every timetable finds" (drafts: [Draft; 3]) {
 test "it does so when the bookings limit her leaving" (drafts: [Draft; 3], limits: [Limits; 3]) {
   asked = with_limits(voyage_of(drafts[..each(1, 2, 3)]), limits)
   expect_model_best(asked, each(10_000_000, 1000))
+}
+
+test "it does so with margins" (drafts: [Draft; 3], limits: [Limits; 3], margins: [Small; 3]) {
+  var asked = voyage_of(drafts[..each(1, 2, 3)])
+  if each(false, true) { asked = with_limits(asked, limits) }
+  expect_model_best(asked, each(10_000_000, 1000), margins)
 }

@@ -1,6 +1,7 @@
 // A timetable has a passage for each leg. This module says what makes one valid.
+import ./berth { can_call }
 import ./pricing { Pace, PricedLeg, PricedVoyage }
-import ./voyage { any_time, is_booked, is_in, is_off_tide, is_within, keeps_to_one }
+import ./voyage { Margin, Port, any_time, is_booked, is_in, is_off_tide, is_within, keeps_to_one }
 
 // One leg and the stay that follows it. The ship sails as soon as she departs, waits outside the
 // port until she arrives, and is in port until she leaves. These are Ints and not Times, since a
@@ -37,10 +38,21 @@ pub spec fn end_of(departs: Int, passages: [Passage]) -> Int {
   if passages.size == 0 { departs } else { passages[passages.size - 1].leaves }
 }
 
-// No valid timetable burns less, and none that burns the same ends sooner.
-pub spec fn is_unbeaten(voyage: PricedVoyage, passages: [Passage]) -> Bool {
+pub spec fn has_margin(to: Port, margin: Int, passage: Passage) -> Bool {
+  can_call(to, passage.departs + passage.pace.minutes, margin, passage.arrives, passage.leaves)
+}
+
+// Each leg has its margin in hand. A timetable can be valid without that.
+pub spec fn has_margins(voyage: PricedVoyage, margins: [Margin], passages: [Passage]) -> Bool {
+  margins.size == voyage.legs.size
+    and passages.size == margins.size
+    and every at, passage in passages { has_margin(voyage.legs[at].leg.to, margins[at], passage) }
+}
+
+// No valid timetable with these margins burns less, and none that burns the same ends sooner.
+pub spec fn is_unbeaten(voyage: PricedVoyage, margins: [Margin], passages: [Passage]) -> Bool {
   every rival: List<Passage> {
-    if is_valid(voyage, rival) {
+    if is_valid(voyage, rival) and has_margins(voyage, margins, rival) {
       fuel_of(passages) <= fuel_of(rival)
         and if fuel_of(passages) == fuel_of(rival) {
           end_of(voyage.departs, passages) <= end_of(voyage.departs, rival)
