@@ -1,8 +1,9 @@
 // What the port agents are told of each call: its booking, and its times by the port's clocks.
 import time { Offset }
+import ./berth { Berth, Call, has_in_hand }
 import ./comparison { Comparison }
-import ./timetable { Passage }
-import ./voyage { Port, Time, any_time, keeps_to, keeps_to_one }
+import ./timetable { Passage, has_margin }
+import ./voyage { Booking, Margin, Port, Time, any_time, keeps_to }
 
 // `clock` is what a clock shows that's `offset` minutes ahead of UTC.
 pub data LocalTime { clock: Time, offset: Offset }
@@ -21,29 +22,34 @@ fn local_time(utc: Time, offset: Offset) -> LocalTime {
   LocalTime { clock, offset }
 }
 
-// The call keeps to the booking that's named, and to none that's listed before it.
-spec fn describes(call: ListedCall, to: Port, passage: Passage) -> Bool {
+// The call keeps to the booking, which leaves her the margin.
+spec fn will_do(to: Port, booking: Booking, margin: Int, passage: Passage) -> Bool {
+  keeps_to(booking, passage.arrives, passage.leaves)
+    and has_in_hand(to, booking, passage.departs + passage.pace.minutes, margin)
+}
+
+// The booking that's named will do, and none that's listed before it would.
+spec fn describes(call: ListedCall, to: Port, margin: Int, passage: Passage) -> Bool {
   call.booking < to.bookings.size
-    and keeps_to(to.bookings[call.booking], passage.arrives, passage.leaves)
-    and (every at in 0..call.booking {
-      not keeps_to(to.bookings[at], passage.arrives, passage.leaves)
-    })
+    and will_do(to, to.bookings[call.booking], margin, passage)
+    and (every at in 0..call.booking { not will_do(to, to.bookings[at], margin, passage) })
     and shows(call.arrives, passage.arrives, to.bookings[call.booking].arrival_offset)
     and shows(call.leaves, passage.leaves, to.bookings[call.booking].departure_offset)
     and call.stay == passage.leaves - passage.arrives
 }
 
-fn listed_call(to: Port, passage: Passage) -> ListedCall {
-  proved require keeps_to_one(to.bookings, passage.arrives, passage.leaves)
+fn listed_call(to: Port, margin: Margin, passage: Passage) -> ListedCall {
+  proved require has_margin(to, margin, passage)
   claim never panics
-  claim describes(result, to, passage)
+  claim describes(result, to, margin, passage)
 
-  booking =
-    to.find_booking(passage.arrives, passage.leaves) else panic("a valid call has a booking")
+  call = Call { arrives: Time(passage.arrives), leaves: Time(passage.leaves) }
+  booking = Berth(to).booking_for(passage.departs + passage.pace.minutes, margin, call)
+    else panic("a valid call has a booking")
   ListedCall {
     booking,
-    arrives: local_time(Time(passage.arrives), to.bookings[booking].arrival_offset),
-    leaves: local_time(Time(passage.leaves), to.bookings[booking].departure_offset),
+    arrives: local_time(call.arrives, to.bookings[booking].arrival_offset),
+    leaves: local_time(call.leaves, to.bookings[booking].departure_offset),
     stay: passage.stay(),
   }
 }
@@ -51,9 +57,16 @@ fn listed_call(to: Port, passage: Passage) -> ListedCall {
 pub fn list_calls(comparison: Comparison) -> List<ListedCall> {
   claim result.size == comparison.voyage.legs.size
   claim every at, call in result {
-    describes(call, comparison.voyage.legs[at].leg.to, comparison.new_passages[at])
+    describes(
+      call,
+      comparison.voyage.legs[at].leg.to,
+      comparison.margins[at],
+      comparison.new_passages[at],
+    )
   }
 
   legs = comparison.voyage.legs
-  List.filled_by(legs.size, at => listed_call(legs[at].leg.to, comparison.new_passages[at]))
+  List.filled_by(legs.size, at => {
+    listed_call(legs[at].leg.to, comparison.margins[at], comparison.new_passages[at])
+  })
 }

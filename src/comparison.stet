@@ -1,11 +1,12 @@
 // The new timetable beside the old module's, for one voyage.
-import ./orders { Order, as_timetable, can_be_sailed_by }
+import ./orders { Order, as_timetable, can_be_sailed_by, leave_margins }
 import ./pricing { PricedVoyage, has_estimated_fuel, is_same_voyage, price }
-import ./search { Impossible, calls_soonest, cheapest_timetable, has_obstacle }
+import ./search { Impossible, calls_soonest, has_obstacle }
 import ./shore { is_old_modules, old_timetable }
 import ./timetable { Fault, Passage, Totals, first_fault, totals }
 import ./timetable { has_sailing_and_stays, fuel_of, is_unbeaten, is_valid }
 import ./voyage { Margin, Voyage }
+import ./weather { Plan, plan_voyage }
 
 pub type Comparison {
   pub readonly voyage: PricedVoyage,
@@ -96,10 +97,14 @@ pub fn compare(asked: Voyage) -> Comparison {
     }
   }
 
-  // She's never kept at home, or made to burn more, when there are orders that she could obey.
+  // She's never kept at home when there are orders that she could obey, with margins or without.
+  // Nor is she made to burn more than such orders would, if they leave her the same margins.
   claim every orders: List<Order> {
     if can_be_sailed_by(asked, orders) {
-      succeeds and result.new_totals.fuel <= fuel_of(as_timetable(asked, result.voyage, orders))
+      succeeds
+        and if leave_margins(asked, result.margins, orders) {
+          result.new_totals.fuel <= fuel_of(as_timetable(asked, result.voyage, orders))
+        }
     }
   }
 
@@ -113,11 +118,11 @@ pub fn compare(asked: Voyage) -> Comparison {
     if can_be_sailed_by(asked, orders) { is_valid(voyage, as_timetable(asked, voyage, orders)) }
   }
 
-  margins = List.filled(voyage.legs.size, Margin(0))
-  new_passages = cheapest_timetable(voyage, margins)
   old_passages = old_timetable(asked)
   old_fault = first_fault(voyage, old_passages)
-  new_totals = totals(new_passages)
   old_fuel = totals(old_passages).fuel
+  limit: Int? = if old_fault is none { old_fuel } else { none }
+  Plan { margins, passages: new_passages } = plan_voyage(voyage, limit)
+  new_totals = totals(new_passages)
   Comparison { voyage, margins, new_passages, old_passages, old_fault, new_totals, old_fuel }
 }

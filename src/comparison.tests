@@ -26,6 +26,22 @@ test "the old module can dawdle past leave_by, and then burn less than the new t
   expect (comparison.old_fuel, comparison.new_totals.fuel) == (5000, 11_250)
 }
 
+test "a margin is kept up to the fuel of a valid old timetable, and then gives way" {
+  to = deep_port([window(400, 600)])  // The old module aims for minute 500.
+  kept = compare(cruise([open_leg(1000, to, margin: 100)]))
+  expect kept.margins == [100] and (kept.new_totals.fuel, kept.old_fuel) == (7200, 7200)
+  dropped = compare(cruise([open_leg(1000, to, margin: 101)]))
+  expect dropped.margins == [0] and (dropped.new_totals.fuel, dropped.old_fuel) == (5000, 7200)
+  expect dropped.old_fault is none and dropped.old_passages == kept.old_passages
+}
+
+test "an old timetable that isn't valid doesn't limit a margin" {
+  to = booked_port([booking(window(300, 900), leave_by: 500)], min_stay: 100)
+  comparison = compare(cruise([open_leg(1000, to, margin: 100)]))
+  expect comparison.margins == [100]
+  expect (comparison.old_fuel, comparison.new_totals.fuel) == (5000, 20_000)
+}
+
 test "an old timetable with a made-up fuel figure isn't valid" {
   asked = cruise([open_leg(1000, deep_port([window(500, 700)]))])
   var passage = old_timetable(asked)[0]

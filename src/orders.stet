@@ -1,8 +1,9 @@
 // What it takes to sail a voyage, in the words of the voyage that was asked for. It says nothing of
 // paces or fuel, and doesn't use `is_valid`, so that a mistake there can't hide a wrong refusal.
+import ./berth { can_call }
 import ./pricing { PricedVoyage, is_same_voyage }
 import ./timetable { Passage, is_valid }
-import ./voyage { Leg, Ship, Speed, Time, Voyage, is_in, keeps_to_one }
+import ./voyage { Leg, Margin, Ship, Speed, Time, Voyage, is_in, keeps_to_one }
 
 // What a master is told for one leg.
 pub data Order { speed: Speed, departs: Time, arrives: Time, leaves: Time }
@@ -20,6 +21,13 @@ pub spec fn can_be_sailed_by(asked: Voyage, orders: [Order]) -> Bool {
   orders.size == asked.legs.size and every at, order in orders {
     can_obey(asked.ship, asked.legs[at], order)
       and order.departs == if at == 0 { asked.departs } else { orders[at - 1].leaves }
+  }
+}
+
+pub spec fn leave_margins(asked: Voyage, margins: [Margin], orders: [Order]) -> Bool {
+  orders.size == asked.legs.size and margins.size == orders.size and every at, order in orders {
+    landfall = order.departs + asked.legs[at].sailing_minutes(order.speed)
+    can_call(asked.legs[at].to, landfall, margins[at], order.arrives, order.leaves)
   }
 }
 

@@ -85,6 +85,13 @@ test "the first listed booking is named on a tie, and its offsets are used" {
     == "Port        2  1970-01-01 03:50 -09:30  1970-01-01 14:20 -00:30     1:30"
 }
 
+test "a booking that holds the call but doesn't leave her the margin isn't the one named" {
+  to = booked_port([booking(window(0, 779)), booking(window(0, 780))])
+  times = "1970-01-01 12:30 +00:00  1970-01-01 12:30 +00:00     0:00"
+  expect call_row(cruise([open_leg(1000, to, margin: 29)])) == "Port        1  {times}"
+  expect call_row(cruise([open_leg(1000, to, margin: 30)])) == "Port        2  {times}"
+}
+
 test "a time that its offset would take off the calendar is shown in UTC" {
   last_hours = window(any_time.closes - 60, any_time.closes)
   east = Booking { ..booking(last_hours), arrival_offset: 60, departure_offset: 60 }

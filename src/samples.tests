@@ -1,6 +1,6 @@
 // Ships, ports and legs that the tests share.
 import ./voyage { Booking, Distance, Leg, Minutes, Port, Ship, SlowZone, Time, Voyage, Window }
-import ./voyage { any_time }
+import ./voyage { Margin, any_time }
 
 // She sails at 8 to 20 knots, and burns 96 tonnes a day, or 4 an hour, at 20.
 pub const liner = Ship { min_speed: 80, max_speed: 200, burn_at_max_speed: 96_000 }
@@ -31,8 +31,8 @@ pub fn booked_port(
   Port { name: "Port", bookings, arrival_tides: tides, departure_tides: tides, min_stay }
 }
 
-pub fn open_leg(distance: Distance, take to: Port) -> Leg {
-  Leg { open_water: distance, slow_zones: [], to }
+pub fn open_leg(distance: Distance, take to: Port, margin: Margin = 0) -> Leg {
+  Leg { open_water: distance, slow_zones: [], to, margin }
 }
 
 // The liner's voyage, which departs at minute 0.

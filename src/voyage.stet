@@ -46,8 +46,9 @@ pub data Port {
   min_stay: Minutes,
 }
 
-// `open_water` is the part of the leg that's in no slow zone.
-pub data Leg { open_water: Distance, slow_zones: List<SlowZone>, to: Port }
+// `open_water` is the part of the leg that's in no slow zone, and `margin` is what we'd like her to
+// have in hand at its port.
+pub data Leg { open_water: Distance, slow_zones: List<SlowZone>, to: Port, margin: Margin = 0 }
 
 pub data Voyage { ship: Ship, from: Text, departs: Time, legs: List<Leg> }
 
