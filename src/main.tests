@@ -62,6 +62,45 @@ test "--calls prints the list of calls in place of the report" with scenarios {
   })
 }
 
+test "voyages with margins are planned with them in hand" with scenarios {
+  name = each("genoa", "seville", "ajaccio")
+  with_tool(() => {
+    expect run_command("", input: example("{name}.json"))
+      == CommandResult { stdout: example("{name}.txt") }
+  })
+}
+
+fn with_margin(name: Str, was: Int, margin: Str) -> Text {
+  example("{name}.json").replace("\"margin_minutes\": {was}", "\"margin_minutes\": {margin}")
+}
+
+test "the list of calls names a booking that leaves her the margin" with scenarios {
+  name = each("messina", "split")
+  with_tool(() => {
+    expect run_command("--calls", input: example("{name}.json"))
+      == CommandResult { stdout: example("{name}.calls.txt") }
+  })
+}
+
+test "with a smaller margin the earlier booking will do" with scenarios {
+  with_tool(() => {
+    stdout = """
+      Port   Booking  Arrives                  Leaves                   In port
+      Split        1  2027-06-09 07:45 +02:00  2027-06-09 15:45 +02:00     8:00
+
+      """
+    expect run_command("--calls", input: with_margin("split", 30, "15")) == CommandResult { stdout }
+  })
+}
+
+test "a margin outside 0 to 1440 exits with 2" with scenarios {
+  with_tool(() => {
+    stderr = "steady-speeds: \"legs[0].margin_minutes\": must be 0 to 1440\n"
+    expect run_command("", input: with_margin("messina", 60, each("-5", "1441")))
+      == CommandResult { exit_code: 2, stderr }
+  })
+}
+
 test "a booking that ends a minute before the tide comes is refused with 1" with scenarios {
   with_tool(() => {
     input = example("lisbon.json").replace(`by": "2027-05-06T18:20`, `by": "2027-05-06T18:19`)

@@ -2,7 +2,7 @@
 import json { Json }
 import time
 import ./voyage { DailyBurn, Distance, Leg, Minutes, Port, Ship, SlowZone, Speed, Time, Voyage }
-import ./voyage { Booking, Window, any_time }
+import ./voyage { Booking, Margin, Window, any_time }
 import ./written_time { WrittenTime }
 
 type Tenths = Decimal(1)
@@ -32,6 +32,7 @@ data LegEntry {
   windows: BookingEntries,
   tides: WindowEntries?,
   min_stay_minutes: Minutes,
+  margin_minutes: Margin = 0,
 }
   where slow_zones.sum(zone => zone.miles.units) <= miles.units,
     "its slow zones are longer than the leg"
@@ -99,7 +100,8 @@ fn leg_of(entry: LegEntry, is_last: Bool) -> Leg {
     min_stay: entry.min_stay_minutes,
   }
 
-  Leg { open_water: entry.miles.units - slow_zones.sum(zone => Int(zone.distance)), slow_zones, to }
+  open_water = entry.miles.units - slow_zones.sum(zone => Int(zone.distance))
+  Leg { open_water, slow_zones, to, margin: entry.margin_minutes }
 }
 
 pub fn parse(source: [u8]) -> Voyage {

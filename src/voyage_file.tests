@@ -75,6 +75,18 @@ test "a mistake is refused, with its place" {
   expect refusal(`"Bar"`, `" "`) == `"legs[0].to": can't be blank`
 }
 
+test "a margin is a whole number from 0 to 1440, and 0 if it's left out" {
+  margin = each(0, 45, 1440)
+  read = parse(sample.replace(": 30", ": 30, \"margin_minutes\": {margin}"))
+  expect read.legs[0].margin == margin and read.legs[1].margin == 0
+}
+
+test "any other margin is refused by name" {
+  wrong = each("-1", "1441", "30.5", "1e-1", "1e400", "99999999999999999999", `"30"`, "true")
+  expect refusal(": 30", ": 30, \"margin_minutes\": {wrong}")
+    .starts_with(`"legs[0].margin_minutes": `)
+}
+
 const first_closes = `"closes": "1970-01-01T12:00:00Z"`
 
 fn booking_with(fields: Str) -> Booking {
