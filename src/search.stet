@@ -141,7 +141,7 @@ proof fn keeps_up(
 }
 
 // The ways to get to the approach of the leg's port.
-fn sail(departures: [Way], priced: PricedLeg) -> List<Way> {
+pub fn sail(departures: [Way], priced: PricedLeg) -> List<Way> {
   claim every way in result { is_landfall(departures, priced, way) }
   claim every way in departures {
     every pace in priced.paces {
@@ -165,7 +165,7 @@ fn sail(departures: [Way], priced: PricedLeg) -> List<Way> {
 }
 
 // The ways to leave the port again. Arriving or leaving later than she has to never helps.
-fn call_at(landfalls: [Way], to: Port, margin: Margin) -> List<Way> {
+pub fn call_at(landfalls: [Way], to: Port, margin: Margin) -> List<Way> {
   claim every way in result {
     any landfall in landfalls {
       way == Way { ..landfall, time: way.time }
