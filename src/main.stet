@@ -63,5 +63,9 @@ fn main() -> u8 {
 
   io.write_stdout(output) catch e { return complain(3, "the output is incomplete: {e}") }
 
+  for warning in report.margin_warnings(comparison) {
+    Log.line("steady-speeds: {system.unquoted_line(warning)}")
+  }
+
   0
 }

@@ -93,6 +93,18 @@ test "with a smaller margin the earlier booking will do" with scenarios {
   })
 }
 
+// Flat out she'd have 480 minutes in hand, and the old module has 120.
+test "a margin that gives way is warned of, and the voyage is still planned" with scenarios {
+  (options, margin) = (each("", "--calls"), each("300", "1440"))
+  with_tool(() => {
+    stdout = run_command(options, input: with_margin("messina", 60, "0")).stdout
+    warning = "leg 1, to Messina, is planned without its {margin}-minute margin"
+    reason = "keeping it would miss a call or burn more than a valid old timetable"
+    expect run_command(options, input: with_margin("messina", 60, margin))
+      == CommandResult { stdout, stderr: "steady-speeds: {warning}: {reason}\n" }
+  })
+}
+
 test "a margin outside 0 to 1440 exits with 2" with scenarios {
   with_tool(() => {
     stderr = "steady-speeds: \"legs[0].margin_minutes\": must be 0 to 1440\n"

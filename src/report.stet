@@ -140,6 +140,19 @@ pub fn render_calls(comparison: Comparison) -> Text {
   unicode.format_table(rows, [:left, :right, :left, :left, :right])
 }
 
+// A line for each leg that's planned without the margin that was asked for.
+pub fn margin_warnings(comparison: Comparison) -> List<Text> {
+  reason = "keeping it would miss a call or burn more than a valid old timetable"
+  var lines = List<Text>()
+  for at, priced in comparison.voyage.legs {
+    if comparison.margins[at] == priced.leg.margin { continue }
+    leg = "leg {at + 1}, to {priced.leg.to.name}"
+    lines.push("{leg}, is planned without its {priced.leg.margin}-minute margin: {reason}")
+  }
+
+  lines
+}
+
 fn soonest_time(minute: Int) -> Text {
   known = Time.of(minute) else return "the year 10000"
   "{date_and_time(known)} UTC"
