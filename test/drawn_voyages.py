@@ -2,14 +2,16 @@
 """Checks the built program's report, or its refusal, on small voyages that are drawn from a seed.
 
 They have several windows and tides for a port, in any order and overlapping. Each is tried as
-it's drawn, and again with limits on leaving.
+it's drawn and with limits on leaving, and each of those with margins too.
 """
+import copy
 import random
 from collections import Counter
+from functools import cache, partial
 
 from report_check import (
-    call_at, check_report, date, file_of, first_within, fuel, local, minute_of, read,
-    run, sailing, window,
+    call_at, check_report, date, file_of, first_within, fuel, local, minute_of, old_timetable,
+    read, run, sailing, window,
 )
 
 
@@ -62,6 +64,13 @@ def limit_leaving(rng, file):
                 booking[field] = local(minute, rng.choice([0, 60, -30, 345, -1439]))
 
 
+def with_margins(rng, file):
+    changed = copy.deepcopy(file)
+    for leg in changed["legs"]:
+        leg["margin_minutes"] = rng.choice([0, 20, rng.randint(1, 30), rng.randint(1, 120)])
+    return changed
+
+
 def refusal(voyage):
     """Why the voyage can't be sailed even flat out, or None if it can."""
     now = 0
@@ -83,17 +92,45 @@ def refusal(voyage):
     return None
 
 
-def best(voyage):
-    """The least fuel over every choice of speeds, and the soonest end for that fuel."""
+def paces_of(voyage):
+    """For each leg, the minutes and the fuel at each speed."""
+    return [
+        [(sailing(leg, knots), fuel(voyage, leg, knots)) for knots in voyage.speeds]
+        for leg in voyage.legs
+    ]
+
+
+def best(voyage, paces, margins):
+    """The least fuel over every choice of speeds and the soonest end for that fuel, or None."""
     leaving = {0: 0}
-    for leg in voyage.legs:
-        paces = [(sailing(leg, knots), fuel(voyage, leg, knots)) for knots in voyage.speeds]
+    for leg, leg_paces, margin in zip(voyage.legs, paces, margins):
+        call_from = cache(partial(call_at, leg, margin=margin))
         departures, leaving = leaving, {}
         for departs, so_far in departures.items():
-            for minutes, burn in paces:
-                if call := call_at(leg, departs + minutes):
+            for minutes, burn in leg_paces:
+                if call := call_from(departs + minutes):
                     leaving[call.leaves] = min(leaving.get(call.leaves, so_far + burn), so_far + burn)
-    return min((total, ends) for ends, total in leaving.items())
+    return min(((total, ends) for ends, total in leaving.items()), default=None)
+
+
+def margins_to_keep(voyage, paces):
+    """Each leg in turn keeps its margin, unless that would break rule 4 or 6 in NOTES.md."""
+    old_speeds, old_fault = old_timetable(voyage)
+    old_fuel = sum(fuel(voyage, leg, knots) for leg, knots in zip(voyage.legs, old_speeds))
+    kept = [0] * len(voyage.legs)
+    for at, leg in enumerate(voyage.legs):
+        if leg.margin == 0:
+            continue
+        tried = kept[:at] + [leg.margin] + kept[at + 1:]
+        found = best(voyage, paces, tried)
+        if found is None:
+            seen["a margin can't be sailed"] += 1
+        elif not old_fault and found[0] > old_fuel:
+            seen["a margin burns too much"] += 1
+        else:
+            seen["a margin is kept"] += 1
+            kept = tried
+    return kept
 
 
 # The draws have to reach each way in which a run can end.
@@ -109,17 +146,21 @@ ENDINGS = [
     "no booking that she can reach lets her leave",
 ]
 
+MARGIN_FATES = ["a margin is kept", "a margin can't be sailed", "a margin burns too much"]
+
 seen = Counter()
 
 
-def check(seed, file):
+def check(seed, file, paces):
     voyage, result, call_list = read(file), run(file), run(file, "--calls")
     try:
         if reason := refusal(voyage):
             for each in (result, call_list):
                 assert (each.returncode, each.stdout, each.stderr) == (1, "", reason), each
         else:
-            assert check_report(voyage, result, call_list) == best(voyage), result
+            margins = margins_to_keep(voyage, paces)
+            found = check_report(voyage, margins, result, call_list)
+            assert found == best(voyage, paces, margins), result
     except AssertionError as error:
         raise AssertionError(f"with seed {seed}: {file}") from error
     seen.update(ending for ending in ENDINGS if ending in result.stdout + result.stderr)
@@ -128,8 +169,11 @@ def check(seed, file):
 for seed in range(1000):
     rng = random.Random(seed)
     file = draw_file(rng)
-    check(seed, file)
-    limit_leaving(rng, file)
-    check(seed, file)
+    limited = copy.deepcopy(file)
+    limit_leaving(rng, limited)
+    paces = paces_of(read(file))
+    for drawn in (file, limited):
+        check(seed, drawn, paces)
+        check(seed, with_margins(rng, drawn), paces)
 
-assert all(seen[ending] >= 5 for ending in ENDINGS), seen
+assert all(seen[ending] >= 5 for ending in ENDINGS + MARGIN_FATES), seen

@@ -1,6 +1,6 @@
 #!/usr/bin/env python3
 """Checks the built program's report on large voyages."""
-from report_check import check_report, file_of, local, minute_of, read, run, window
+from report_check import call_at, check_report, file_of, local, minute_of, read, run, sailing, window
 
 
 def world_cruise(leg_count, window_minutes):
@@ -39,13 +39,33 @@ def largest_numbers():
     return file_of({"min_knots": 0.1, "max_knots": 100, "tonnes_per_day_at_max": 10000}, legs)
 
 
-def check(file):
-    result = run(file)
-    check_report(read(file), result, run(file, "--calls"))
+def with_margins(file, too_long=()):
+    """Each leg wants half an hour in hand, but those in `too_long` want a whole day."""
+    for at, leg in enumerate(file["legs"]):
+        leg["margin_minutes"] = 1440 if at in too_long else 30
+    return file
+
+
+def margins_flat_out(voyage):
+    """The margins that she has at top speed. On these voyages, no other has to give way."""
+    now, margins = 0, []
+    for leg in voyage.legs:
+        landfall = now + sailing(leg, voyage.speeds[-1])
+        margins.append(leg.margin if call_at(leg, landfall, leg.margin) else 0)
+        now = call_at(leg, landfall, margins[-1]).leaves
+    return margins
+
+
+def check(file, warnings=0):
+    voyage, result = read(file), run(file)
+    check_report(voyage, margins_flat_out(voyage), result, run(file, "--calls"))
     assert "\nSaved: " in result.stdout
+    assert len(result.stderr.splitlines()) == warnings
 
 
 check(world_cruise(leg_count=300, window_minutes=24 * 60))
 check(world_cruise(leg_count=100, window_minutes=7 * 24 * 60))
 check(booked_cruise(leg_count=300))
 check(largest_numbers())
+check(with_margins(world_cruise(leg_count=300, window_minutes=24 * 60)))
+check(with_margins(booked_cruise(leg_count=300), too_long=range(0, 300, 7)), warnings=13)

@@ -19,7 +19,7 @@ ANY_TIME = [(-math.inf, math.inf)]
 
 # `allowed` is when she may arrive, and `exits` is when the tide lets her leave. `stretches` has the
 # miles and the limit of the open water, and then of each slow zone.
-Leg = namedtuple("Leg", "to zone_names stretches allowed exits min_stay bookings")
+Leg = namedtuple("Leg", "to zone_names stretches allowed exits min_stay bookings margin")
 # Here `allowed` is when she may arrive under this booking, and `zones` are for the list of calls.
 Booking = namedtuple("Booking", "opens closes allowed leave_from leave_by zones")
 Call = namedtuple("Call", "leaves arrives number")
@@ -80,6 +80,7 @@ def read(file):
             exits=ANY_TIME if leg is file["legs"][-1] else tides,
             min_stay=leg["min_stay_minutes"],
             bookings=bookings,
+            margin=leg.get("margin_minutes", 0),
         ))
 
     tenths = range(int(exact(ship["min_knots"]) * 10), int(exact(ship["max_knots"]) * 10) + 1)
@@ -95,14 +96,19 @@ def first_exit(leg, booking, arrives):
     return leaves if leaves is not None and leaves <= booking.leave_by else None
 
 
-def call_at(leg, landfall):
-    """The call that leaves soonest, then enters soonest, then is listed first, or None."""
-    calls = []
-    for number, booking in enumerate(leg.bookings, 1):
-        arrives = first_within(booking.allowed, landfall)
-        if arrives is not None and (leaves := first_exit(leg, booking, arrives)) is not None:
-            calls.append(Call(leaves, arrives, number))
-    return min(calls, default=None)
+def call_under(leg, number, landfall):
+    booking = leg.bookings[number - 1]
+    arrives = first_within(booking.allowed, landfall)
+    if arrives is not None and (leaves := first_exit(leg, booking, arrives)) is not None:
+        return Call(leaves, arrives, number)
+    return None
+
+
+def call_at(leg, landfall, margin=0):
+    """The call with the margin that leaves soonest, enters soonest and is listed first, or None."""
+    numbers = range(1, len(leg.bookings) + 1)
+    usable = [number for number in numbers if call_under(leg, number, landfall + margin)]
+    return min((call_under(leg, number, landfall) for number in usable), default=None)
 
 
 def sailing(leg, knots):
@@ -182,25 +188,35 @@ def call_row(leg, call):
     return [leg.to, str(call.number), *spaced, hours(call.leaves - call.arrives)]
 
 
-def check_report(voyage, result, call_list):
+def warnings(voyage, margins):
+    return "".join(
+        f"steady-speeds: leg {number}, to {leg.to}, is planned without its {leg.margin}-minute margin: "
+        "keeping it would miss a call or burn more than a valid old timetable\n"
+        for number, (leg, margin) in enumerate(zip(voyage.legs, margins), 1)
+        if margin != leg.margin
+    )
+
+
+def check_report(voyage, margins, result, call_list):
     """Takes only the new speeds from the report, and works out every other figure for itself.
 
-    `call_list` is the run with --calls. Returns the new timetable's fuel and its end.
+    `margins` are those that she should keep, and `call_list` is the run with --calls. Returns the
+    new timetable's fuel and its end.
     """
-    assert (result.returncode, result.stderr) == (0, ""), result
-    assert (call_list.returncode, call_list.stderr) == (0, ""), call_list
+    for each in (result, call_list):
+        assert (each.returncode, each.stderr) == (0, warnings(voyage, margins)), each
     _, passages, *zone_tables, time_summary, fuel_summary = result.stdout.split("\n\n")
     rows = cells(passages)
     assert len(rows) == len(voyage.legs)
     old_speeds, old_fault = old_timetable(voyage)
 
     now, sums, new_fuel, old_fuel, zone_rows, call_rows = 0, [0, 0, 0], 0, 0, [], []
-    for leg, row, old_knots in zip(voyage.legs, rows, old_speeds):
+    for leg, margin, row, old_knots in zip(voyage.legs, margins, rows, old_speeds):
         # A leg that's all slow zone may be shown below the ship's lowest speed at sea.
         knots = max(Fraction(row[2]), voyage.speeds[0])
         assert knots <= voyage.speeds[-1], row
         landfall = now + sailing(leg, knots)
-        call = call_at(leg, landfall)
+        call = call_at(leg, landfall, margin)
         assert call is not None, row
         arrives, leaves = call.arrives, call.leaves
         call_rows.append(call_row(leg, call))
