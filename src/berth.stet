@@ -94,11 +94,11 @@ spec fn Slot.spans(self, call: Call) -> Bool {
     and @soonest.leaves <= call.leaves <= @latest.leaves
 }
 
-// Whatever call the booking allows, a slot does too.
+// Whatever call the booking allows, its slot does too.
 spec fn has_slot(slots: [Slot], to: Port, booking: Booking) -> Bool {
   every call: Call {
     if keeps_to(booking, call.arrives, call.leaves) and suits_port(to, call.arrives, call.leaves) {
-      any slot in slots { slot.spans(call) }
+      any slot in slots { slot.is_of(to, booking) and slot.spans(call) }
     }
   }
 }
@@ -169,6 +169,20 @@ pub fn Berth.soonest_call(self, landfall: Int, margin: Margin) -> Call? {
       leaves: max(unbooked.leaves, slot.soonest.leaves),
     }
 
+    // So does the call that she would make after the delay, which shows that she has the margin.
+    spec late = Call {
+      arrives: max(delayed.arrives, slot.soonest.arrives),
+      leaves: max(delayed.leaves, slot.soonest.leaves),
+    }
+
+    prove suits_port(@to, late.arrives, late.leaves)
+    prove every booking in @to.bookings {
+      if slot.is_of(@to, booking) {
+        keeps_to(booking, late.arrives, late.leaves) and has_in_hand(@to, booking, landfall, margin)
+      }
+    }
+
+    prove can_call(@to, landfall, margin, call.arrives, call.leaves)
     if best is some(so_far) and so_far.is_as_soon_as(call) { continue }
     best = call
   }

@@ -40,6 +40,7 @@ spec fn describes(call: ListedCall, to: Port, margin: Int, passage: Passage) -> 
 
 fn listed_call(to: Port, margin: Margin, passage: Passage) -> ListedCall {
   proved require has_margin(to, margin, passage)
+  proved require passage.departs >= any_time.opens and passage.pace.minutes >= 0
   claim never panics
   claim describes(result, to, margin, passage)
 
