@@ -1,11 +1,12 @@
 // The new timetable beside the old module's, for one voyage.
+import ./berth { Call }
 import ./orders { Order, as_timetable, can_be_sailed_by, leave_margins }
 import ./pricing { PricedVoyage, has_estimated_fuel, is_same_voyage, price }
 import ./search { Impossible, calls_soonest, has_obstacle }
 import ./shore { is_old_modules, old_timetable }
 import ./timetable { Fault, Passage, Totals, first_fault, totals }
-import ./timetable { has_sailing_and_stays, fuel_of, is_unbeaten, is_valid }
-import ./voyage { Margin, Voyage }
+import ./timetable { has_margin, has_sailing_and_stays, fuel_of, is_unbeaten, is_valid }
+import ./voyage { Leg, Margin, Voyage, is_in, keeps_to }
 import ./weather { Plan, plan_voyage }
 
 pub type Comparison {
@@ -32,6 +33,19 @@ pub type Comparison {
 
   // Each is the total of its own kind of minute, so none can make up for another.
   claim has_sailing_and_stays(@new_totals, @new_passages)
+
+// If the leg takes `delay` minutes longer, the booking that she was to use can still take her.
+spec fn keeps_berth(leg: Leg, passage: Passage, delay: Int) -> Bool {
+  any booking in leg.to.bookings {
+    keeps_to(booking, passage.arrives, passage.leaves) and any late: Call {
+      late.arrives >= passage.departs + passage.pace.minutes + delay
+        and keeps_to(booking, late.arrives, late.leaves)
+        and late.leaves - late.arrives >= leg.to.min_stay
+        and is_in(leg.to.arrival_tides, late.arrives)
+        and is_in(leg.to.departure_tides, late.leaves)
+    }
+  }
+}
 
 pub fn compare(asked: Voyage) -> Comparison {
   // Comparison's claims are about its own fields. These tie them to what was asked, and to what the
@@ -97,6 +111,30 @@ pub fn compare(asked: Voyage) -> Comparison {
     }
   }
 
+  // A head wind never loses her the berth, if it costs her no more than the margin that she kept.
+  claim if succeeds {
+    every at, passage in result.new_passages {
+      keeps_berth(asked.legs[at], passage, result.margins[at])
+    }
+  }
+
+  // A leg keeps the margin that was asked for, or none.
+  claim if succeeds {
+    every at, leg in asked.legs { result.margins[at] == leg.margin or result.margins[at] == 0 }
+  }
+
+  // She never goes without one when there are orders that leave her them all, unless those would
+  // burn more than a valid old timetable.
+  claim every orders: List<Order> {
+    wanted = asked.legs.map(leg => leg.margin)
+    if can_be_sailed_by(asked, orders) and leave_margins(asked, wanted, orders) {
+      succeeds
+        and (result.margins == wanted
+          or (result.old_fault is none
+            and fuel_of(as_timetable(asked, result.voyage, orders)) > result.old_fuel))
+    }
+  }
+
   // She's never kept at home when there are orders that she could obey, with margins or without.
   // Nor is she made to burn more than such orders would, if they leave her the same margins.
   claim every orders: List<Order> {
@@ -105,6 +143,13 @@ pub fn compare(asked: Voyage) -> Comparison {
         and if leave_margins(asked, result.margins, orders) {
           result.new_totals.fuel <= fuel_of(as_timetable(asked, result.voyage, orders))
         }
+    }
+  }
+
+  // On a voyage with no margins, no orders at all would burn less.
+  claim every orders: List<Order> {
+    if can_be_sailed_by(asked, orders) and asked.legs.all(leg => leg.margin == 0) {
+      succeeds and result.new_totals.fuel <= fuel_of(as_timetable(asked, result.voyage, orders))
     }
   }
 
@@ -118,11 +163,14 @@ pub fn compare(asked: Voyage) -> Comparison {
     if can_be_sailed_by(asked, orders) { is_valid(voyage, as_timetable(asked, voyage, orders)) }
   }
 
+  prove asked.legs.map(leg => leg.margin) == voyage.legs.map(priced => priced.leg.margin)
   old_passages = old_timetable(asked)
   old_fault = first_fault(voyage, old_passages)
   old_fuel = totals(old_passages).fuel
   limit: Int? = if old_fault is none { old_fuel } else { none }
   Plan { margins, passages: new_passages } = plan_voyage(voyage, limit)
+  prove every at, passage in new_passages { has_margin(asked.legs[at].to, margins[at], passage) }
+  prove every at, passage in new_passages { keeps_berth(asked.legs[at], passage, margins[at]) }
   new_totals = totals(new_passages)
   Comparison { voyage, margins, new_passages, old_passages, old_fault, new_totals, old_fuel }
 }

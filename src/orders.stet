@@ -2,7 +2,7 @@
 // paces or fuel, and doesn't use `is_valid`, so that a mistake there can't hide a wrong refusal.
 import ./berth { can_call }
 import ./pricing { PricedVoyage, is_same_voyage }
-import ./timetable { Passage, is_valid }
+import ./timetable { Passage, has_margins, is_valid }
 import ./voyage { Leg, Margin, Ship, Speed, Time, Voyage, is_in, keeps_to_one }
 
 // What a master is told for one leg.
@@ -38,6 +38,9 @@ pub fn as_timetable(asked: Voyage, voyage: PricedVoyage, orders: [Order]) -> Lis
   proved require is_same_voyage(asked, voyage) and can_be_sailed_by(asked, orders)
   claim never panics
   claim is_valid(voyage, result)
+  claim every margins: List<Margin> {
+    if leave_margins(asked, margins, orders) { has_margins(voyage, margins, result) }
+  }
 
   List.filled_by(orders.size, at => Passage {
     departs: orders[at].departs,

@@ -114,6 +114,25 @@ pub fn plan_voyage(voyage: PricedVoyage, limit: Int?) -> Plan {
     }
   }
 
+  // A leg keeps its whole margin or none of it, and none is given up if they can all be afforded.
+  claim if succeeds {
+    every at, margin in result.margins { margin == voyage.legs[at].leg.margin or margin == 0 }
+  }
+
+  claim every rival: List<Passage> {
+    asked = voyage.legs.map(priced => priced.leg.margin)
+    if is_affordable(voyage, limit, rival) and has_margins(voyage, asked, rival) {
+      succeeds and result.margins == asked
+    }
+  }
+
+  // With no margins, it's the cheapest of all.
+  claim every rival: List<Passage> {
+    if is_valid(voyage, rival) and voyage.legs.all(priced => priced.leg.margin == 0) {
+      succeeds and fuel_of(result.passages) <= fuel_of(rival)
+    }
+  }
+
   claim if fails Impossible { leg, obstacle } {
     leg < voyage.legs.size and has_obstacle(voyage.legs[leg].leg.to, 0, obstacle)
   }
