@@ -2,7 +2,8 @@
 Spreads a cruise's spare time across its sea legs to save fuel. The shore office's old C module
 schedules each leg on its own, aiming for the middle of its arrival window. This command keeps that
 module's fuel estimator, and chooses the speeds and arrival times for the whole voyage, allowing for
-slow zones, tides, port bookings and minimum stays. It prints the timetable, with both fuel totals.
+slow zones, tides, port bookings, minimum stays and a margin for the weather. It prints the timetable,
+with both fuel totals.
 
 ## Running it
 Building needs a C compiler. Keep the folder main.foreign beside the program.
@@ -51,10 +52,19 @@ Lisbon        1  2027-10-30 09:47 +01:00  2027-10-31 16:00 +00:00    31:13
 Vigo          1  2027-11-01 09:54 +01:00  2027-11-01 14:54 +01:00     5:00
 ```
 
+A leg may ask for a margin. She has it in hand if, had the sailing taken that much longer, she could
+still have made her call under the same booking. It's only held in reserve, and is added to no time
+that's shown. A margin never costs her the voyage, or takes her over the fuel of a valid old timetable.
+Where it would, that leg is planned with no margin, the exit code is still 0, and standard error says:
+
+```text
+steady-speeds: leg 1, to Palma, is planned without its 600-minute margin: keeping it would miss a call or burn more than a valid old timetable
+```
+
 ## The voyage file
-It's JSON, as in [examples/iberia.json](examples/iberia.json), or
-[examples/barcelona.json](examples/barcelona.json), which has times to leave. An unknown field is
-refused.
+It's JSON, as in [examples/iberia.json](examples/iberia.json). There are times to leave in
+[examples/barcelona.json](examples/barcelona.json), and margins in
+[examples/genoa.json](examples/genoa.json). An unknown field is refused.
 
 | Field | What it holds |
 |-|-|
@@ -68,6 +78,7 @@ refused.
 | `leave_from`, `leave_by` | Optional, in a booking. The earliest and the latest that she may leave under it |
 | `tides` | Optional. Each has just `opens` and `closes`. She enters and leaves only in these, so list enough to leave on |
 | `min_stay_minutes` | The shortest stay in that port |
+| `margin_minutes` | Optional. The time to have in hand at that port, a whole number from 0 (the default) to 1440 |
 
 Times are whole minutes with an offset, such as `2027-05-01T17:00:00+01:00`, and in UTC they have to
 be in the years 0 to 9999. Knots (0.1 to 100) and nautical miles (0.1 to 25,000) have up to one
@@ -76,23 +87,32 @@ decimal place, and tonnes (0.001 to 10,000) up to three.
 A cruise of 100 legs with windows a day wide takes under a second. Wider windows cost more: with all
 but the last open for the whole voyage, 100 legs took 21 seconds and 380 MB. The cost then grows with
 at least the square of the legs, and with the range of speeds. Eight legs of about 20,000 miles, for
-a ship that can do 0.1 to 100 knots, took 8 seconds.
+a ship that can do 0.1 to 100 knots, took 8 seconds. Margins cost nothing more if they can all be kept.
+If one has to give way, the voyage is searched about four times, and those 100 legs took up to a minute.
 
 ## What's proved
 For any voyage once it's been read, whatever figures the C module returns, and for runs that finish:
 - Every call's arrival and departure keep to one and the same booking. A tidal port is entered on a
   tide, and left on one unless it's the last.
-- At her chosen speed, no booking would let her leave sooner, or leave as soon and enter sooner.
-- The list of calls names the first listed booking that the call keeps to. Its times are the plan's, at
-  that booking's offsets, or in UTC where an offset would take one outside the years 0 to 9999.
+- Each leg keeps the whole margin that was asked for, or none. Had its sailing taken longer by the kept
+  margin, she could still have made a call under the same booking, on the tides and with her stay.
+- Every margin is kept if some timetable has them all, and burns no more than a valid old one.
+- At her chosen speed, no booking that leaves her the kept margin would let her leave sooner, or leave
+  as soon and enter sooner.
+- The list of calls names the first listed booking that the call keeps to and that leaves her the kept
+  margin. Its times are the plan's, at that booking's offsets, or in UTC where an offset would take one
+  outside the years 0 to 9999.
 - No stay is shorter than its minimum, and no wait is negative.
 - Each leg's speed is in the ship's range, and the leg has the time that its miles take at that
   speed, keeping to each slow zone's limit. Here and below, that time is the open water's and each
   slow zone's, each rounded up to a whole minute.
 - Sailing, waiting and port minutes add up exactly to the voyage, and each total is that of the legs.
-- No valid timetable burns less, among those with one speed for each leg in tenths of a knot. So the
-  new total never exceeds a valid old one's. Of those that burn the same, none ends sooner.
-- A voyage is refused only if no such speeds and times can sail it by the end of the year 9999.
+- No valid timetable with the kept margins burns less, among those with one speed for each leg in
+  tenths of a knot. Of those that burn the same, none ends sooner. If no margin was asked for, no valid
+  timetable at all burns less.
+- Whatever the margins, the new total never exceeds a valid old one's.
+- A voyage is refused only if no such speeds and times can sail it by the end of the year 9999, even
+  with no margins.
 - The reason for a refusal is true of the port that's named: its windows all miss the tide, or no
   allowed window or no tide is left at the time that's given. A port with no tide is never said to
   have run out of tides. The bookings are blamed only if, from some time off the port, she could make
@@ -116,15 +136,18 @@ into text. They don't look inside the C module.
 - The C module. The estimator is compared with the cube law, and the scheduler's speeds and times
   with a plain version of the rule in NOTES.md, on drawn legs and voyages. The windows that the
   scheduler is given are proved to hold the right minutes, but which one it aims for is only tested.
+- Which margins are kept when they can't all be, and that each leg which loses its own gets a warning.
 - Reading the file, including which offsets a booking has and that the last port needs no tide to
   leave, and printing the report and the list of calls. Scripts work out every printed figure from the
-  file, for four large voyages and 1,000 drawn ones, each of those with and without limits on leaving.
-  For the drawn ones they also find the least fuel and the soonest end by themselves.
+  file, for six large voyages and 1,000 drawn ones, each of those with and without limits on leaving
+  and margins. For the drawn ones they also find the margins to keep, the least fuel and the soonest
+  end by themselves.
 - That a refusal names the first leg that can't be sailed, that the time in it is the soonest that
   she could manage, and that a stay which is said to run past the year 9999 has to. So that the right
   reason is chosen, for the soonest that she could get there, is only tested too.
 - That the order of the bookings and tides changes nothing in the report.
-- That with only one speed to choose, 100,000 bookings, tides, slow zones or legs take a few seconds.
+- That with only one speed to choose, 100,000 bookings, tides, slow zones, legs or margins take a few
+  seconds.
 
 That the program doesn't crash or run out of memory isn't proved either.
 
@@ -133,6 +156,7 @@ That the program doesn't crash or run out of memory isn't proved either.
 - src/voyage.stet describes a voyage, and src/timetable.stet says what makes a timetable valid.
 - src/pricing.stet, src/frontier.stet and src/search.stet find the cheapest one. src/berth.stet
   chooses each call's booking and times, and src/call_list.stet lists them for the agents.
+- src/weather.stet decides which margins she keeps, and has the search plan with those.
 - src/comparison.stet sets it beside the old one, and states the rules above. src/orders.stet says
   for it what "can be sailed" means.
 - test/report_check.py checks the built program's output, using none of the program's code.
