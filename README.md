@@ -91,60 +91,79 @@ a ship that can do 0.1 to 100 knots, took 8 seconds. Margins cost nothing more i
 If one has to give way, the voyage is searched about four times, and those 100 legs took up to a minute.
 
 ## What's proved
-For any voyage once it's been read, whatever figures the C module returns, and for runs that finish:
+The proofs begin after the file has been turned into a voyage, and end before the plan or the refusal
+is turned into text. They hold for any voyage, in any run that finishes, whatever figures the C code
+returns. They don't look inside that code.
+
+A *timetable* here has one speed for each leg, in tenths of a knot, so nothing is said of finer speeds
+or of changing speed in open water. It's *valid* if it ends by the year 9999 and keeps the first three
+rules below. Margins have no part in that.
+
+**The plan is valid, and adds up.**
 - Every call's arrival and departure keep to one and the same booking. A tidal port is entered on a
   tide, and left on one unless it's the last.
-- Each leg keeps the whole margin that was asked for, or none. Had its sailing taken longer by the kept
-  margin, she could still have made a call under the same booking, on the tides and with her stay.
-- Every margin is kept if some timetable has them all, and burns no more than a valid old one.
+- No stay is shorter than its minimum, and no wait is negative. Each leg starts when she leaves the
+  port before.
+- Each leg's speed is in the ship's range, and the leg has the time that its miles take at that
+  speed, keeping to each slow zone's limit. The open water and each slow zone are each rounded up to a
+  whole minute.
+- Sailing, waiting and port minutes add up exactly to the voyage, and each total is that of the legs.
+
+**Margins**
+- Each leg keeps the whole margin that was asked for, or none.
+- Had a leg's sailing taken longer by its kept margin, she could still have made that call under the
+  same booking. She might have to wait for a later tide, and might then miss the calls after it.
+- If a valid timetable has all the margins, they're all kept, unless that would take more fuel than a
+  valid old timetable burns.
+
+**Fuel**
+- No valid timetable with the kept margins burns less. Of those that burn the same, none ends sooner.
+  If no margin was asked for, no valid timetable burns less.
+- Whatever the margins, the new total never exceeds a valid old one's.
+- Each leg's new fuel is the figure that the C estimator returned for that ship, leg and speed.
+
+**Bookings**
 - At her chosen speed, no booking that leaves her the kept margin would let her leave sooner, or leave
   as soon and enter sooner.
 - The list of calls names the first listed booking that the call keeps to and that leaves her the kept
   margin. Its times are the plan's, at that booking's offsets, or in UTC where an offset would take one
   outside the years 0 to 9999.
-- No stay is shorter than its minimum, and no wait is negative.
-- Each leg's speed is in the ship's range, and the leg has the time that its miles take at that
-  speed, keeping to each slow zone's limit. Here and below, that time is the open water's and each
-  slow zone's, each rounded up to a whole minute.
-- Sailing, waiting and port minutes add up exactly to the voyage, and each total is that of the legs.
-- No valid timetable with the kept margins burns less, among those with one speed for each leg in
-  tenths of a knot. Of those that burn the same, none ends sooner. If no margin was asked for, no valid
-  timetable at all burns less.
-- Whatever the margins, the new total never exceeds a valid old one's.
-- A voyage is refused only if no such speeds and times can sail it by the end of the year 9999, even
-  with no margins.
-- The reason for a refusal is true of the port that's named: its windows all miss the tide, or no
-  allowed window or no tide is left at the time that's given. A port with no tide is never said to
-  have run out of tides. The bookings are blamed only if, from some time off the port, she could make
-  a call but for their `leave_from` and `leave_by`.
-- Each leg's new fuel is the figure that the C estimator returned for that ship, leg and speed.
-- The old timetable is what the C scheduler returned, leg by leg, for the same voyage, except that
-  she leaves at the first minute that the stay, the tide and a booking for her arrival allow, if there
-  is one. It's called valid exactly when it keeps the same rules, and otherwise its first bad leg is
-  the one named, with a rule that this leg does break. Its booking is blamed only if that call keeps
-  to a window, the tides and the stay.
-- The command plans the voyage that it read, and hands that plan to the code that lays out the
-  report, or with `--calls` the list of calls. It then exits with 0 if that was written, with 3 if
-  writing failed, and with 1 if the voyage was refused. Apart from `--help`, nothing else gives 0 or 1.
 
-So the proofs begin after the file has been turned into a voyage, and end before the plan is turned
-into text. They don't look inside the C module.
+**Refusals**
+- A voyage is refused only if it has no valid timetable, so never because of a margin.
+- The reason is true of the port that's named: its windows all miss the tide, or no allowed window or
+  no tide is left at the time that's given. A port with no tide is never said to have run out of
+  tides. The bookings are blamed only if, from some time off the port, she could make a call but for
+  their `leave_from` and `leave_by`.
+
+**The old timetable**
+- It's what the C scheduler returned, leg by leg, for the same voyage, except that she leaves at the
+  first minute that the stay, the tide and a booking for her arrival allow, if there is one.
+- It's called valid exactly when it is. Otherwise its first bad leg is named, with a rule that this
+  leg does break. Its booking is blamed only if that call keeps to a window, the tides and the stay.
+
+**The command**
+- It plans the voyage that it read, and hands that plan to the code that lays out the report, or with
+  `--calls` the list of calls.
+- It exits with 0 if that was written, even if a margin was given up. It exits with 3 if writing
+  failed, and with 1 if the voyage was refused. Apart from `--help`, nothing else gives 0 or 1.
 
 **Checked on every run:** the estimator has to give one figure for each speed, none of them negative.
 
 **Only tested:**
-- The C module. The estimator is compared with the cube law, and the scheduler's speeds and times
-  with a plain version of the rule in NOTES.md, on drawn legs and voyages. The windows that the
-  scheduler is given are proved to hold the right minutes, but which one it aims for is only tested.
-- Which margins are kept when they can't all be, and that each leg which loses its own gets a warning.
+- The C module, and src/shore.c, which passes figures to and from it. The estimator is compared with
+  the cube law, and the scheduler's speeds and times with a plain version of the rule in NOTES.md, on
+  drawn legs and voyages. The windows that the scheduler is given are proved to hold the right
+  minutes, but which one it aims for is only tested.
+- Which margins are kept when they can't all be: the proofs would then allow giving up every one.
+- That each leg which loses its margin gets a warning.
 - Reading the file, including which offsets a booking has and that the last port needs no tide to
   leave, and printing the report and the list of calls. Scripts work out every printed figure from the
-  file, for six large voyages and 1,000 drawn ones, each of those with and without limits on leaving
-  and margins. For the drawn ones they also find the margins to keep, the least fuel and the soonest
-  end by themselves.
-- That a refusal names the first leg that can't be sailed, that the time in it is the soonest that
-  she could manage, and that a stay which is said to run past the year 9999 has to. So that the right
-  reason is chosen, for the soonest that she could get there, is only tested too.
+  file, for six large voyages and 1,000 drawn ones. Each drawn one is tried with and without limits on
+  leaving and margins, and for those the scripts also find the margins to keep, the least fuel and the
+  soonest end by themselves.
+- That a refusal names the first leg that can't be sailed, and that its time and reason are those for
+  the soonest that she could get there. That includes saying that a stay would run past the year 9999.
 - That the order of the bookings and tides changes nothing in the report.
 - That with only one speed to choose, 100,000 bookings, tides, slow zones, legs or margins take a few
   seconds.
