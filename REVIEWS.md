@@ -41,3 +41,47 @@ examples/genoa.json with only its first leg, and without `leave_from` and `leave
    Palma burns 9.136 t. With a margin of 420 it burns 42.500 t, sailing flat out to wait seven hours.
    Should the report say what the margins cost? It also says "The old timetable already burns as
    little as it can" of Palma with a margin of 60, which is true only with that margin in hand.
+
+## 2027-01-07, second review, at 80cfeb0: no bug found
+
+### What was tried
+- 4,000 drawn cruises of real size: up to 14 legs and 221 speeds, with a tide every 12 hours 25 minutes
+  and mixed offsets. A model written for this review agreed on the leg, reason and time of all 1,927
+  refusals, and for the other 2,073 on whether, where and why the old timetable isn't valid.
+- Each of those 2,073 again, moved across 1970 or by centuries, with its bookings and tides doubled and
+  shuffled, and with its lost margins left out. The plan stayed the same. No lost margin could be had
+  by giving up the later ones.
+- 2,160 files with one field or list entry missing, null, of the wrong kind, too precise or too large.
+  None crashed it, and no number was silently rounded. `"tides": null` means no tide. A margin or a
+  stay written as `30.0` is refused, with a message that says why.
+- Odd command lines and file names, named pipes, closed standard streams, an empty environment, the
+  program run through a link, and 60 runs at once. Input, and a reader, that stall for 130 s. The C
+  module's process paused for 15 s (it finishes), and killed (a panic, exit 101 and no report).
+- Wide windows, low `min_knots` and hourly bookings. Only case 5 below took more than 21 s.
+
+### For the owner to decide
+Each of these follows a ticket or NOTES.md, but could hurt a user. Times are at +02:00, in 2027.
+
+1. **A spare booking can add a week to the cruise.** In examples/genoa.json, give Genoa a second
+   booking at the same hours on 15 June. She passes up the first, which she could make, and waits
+   outside for 155:50. The report says "Saved: 24.670 t (25.8%)", but not that the old timetable ends a
+   week sooner. Should a voyage have a latest end, or the report show the old one's?
+2. **The last port's agent is given a departure off the tide.** Cut examples/iberia.json after Seville.
+   `--calls` says that she leaves on 6 May at 16:25, though the file's next tide opens at 18:20. She
+   needs no tide to end the voyage, but the list shows that time under "Leaves" like any other. Should
+   it be marked, or wait for a listed tide?
+3. **A `leave_from` on the wrong day is taken in silence.** In examples/genoa.json, mistype Palma's as
+   5 June at 18:00, the day before its booking opens. She leaves on the 6th at 15:00, three hours before
+   the published time, which is what bookings were meant to stop. Should a `leave_from` before `opens`
+   be a mistake in the file, as such a `leave_by` is?
+4. **A booking that's too short to use can still change the plan.** Give examples/genoa.json a margin of
+   120 on every leg, and it burns 93.825 t, without Genoa's margin. Add a booking at Genoa on 8 June from
+   05:00 to 06:00, with `leave_by` at 07:00, which can't hold her six-hour stay. The old module aims for
+   it, so the old timetable isn't valid and no longer caps the fuel. She now keeps every margin and
+   burns 100.243 t. (This follows from question 2 in NOTES.md.)
+5. **A refusal can take minutes.** Take 100 legs of 300 to 700 miles, with 8-hour stays and margins of
+   30, and a ship of 1 to 22 knots. Leave every window open for nine years, except that the last has
+   closed before she departs. The refusal took 394 s and 1.9 GB. With `min_knots` at 22, the same words
+   come at once. With a last window that she can make, and no margins, the plan took 98 s, or 12 s with
+   the other windows cut off where the last closes. It isn't counted as a bug, since the voyage is
+   unlikely and the owner chose an exact search even where it's slow. Was that meant for refusals too?
