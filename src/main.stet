@@ -49,6 +49,10 @@ fn main() -> u8 {
   claim after compare(_) returned _ { io.write_stdout called }
   claim (result == 3) == (io.write_stdout failed _)
 
+  // Nothing is printed in a way that hides a failure.
+  claim Console.print never called
+  claim Console.line never called
+
   options = read_options() catch e { return cli.report(e) }
   voyage = voyage_file.parse(io.reader_or_stdin(options.file?.path()).read_all()) catch e {
     return complain(2, "{e}")
