@@ -145,8 +145,8 @@ rules below. Margins have no part in that.
 **The command**
 - It plans the voyage that it read, and hands that plan to the code that lays out the report, or with
   `--calls` the list of calls.
-- It exits with 0 if that was written, even if a margin was given up. It exits with 3 if writing
-  failed, and with 1 if the voyage was refused. Apart from `--help`, nothing else gives 0 or 1.
+- It exits with 0 if that or the help was written, even if a margin was given up. It exits with 3 if
+  writing failed, and with 1 if the voyage was refused. Nothing else gives 0 or 1.
 
 **Checked on every run:** the estimator has to give one figure for each speed, none of them negative.
 

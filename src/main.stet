@@ -18,17 +18,24 @@ data Options {
 
 Options is cli.Cli { file as "FILE" }
 
-fn read_options() -> Options { cli.read<Options>("steady-speeds") }
+fn read_options() -> Options { cli.read<Options>("steady-speeds", prints_help: false) }
 
 fn complain(exit_code: u8, message: Str) -> u8 {
   io.report(exit_code, "steady-speeds: {system.unquoted_line(message)}")
 }
 
+fn lost_output(e: io.Error) -> u8 { complain(3, "the output is incomplete: {e}") }
+
+fn print_help(lines: [LogLine]) -> u8 {
+  io.write_stdout(lines.map(line => "{line}\n").join("")) catch e { return lost_output(e) }
+  0
+}
+
 fn main() -> u8 {
-  // It plans the voyage that it read, and writes what was asked for about that plan.
+  // It plans the voyage that it read, and writes what was asked for about that plan, or the help.
   claim before compare(asked) { last voyage_file.parse returned read and asked == read }
   claim before io.write_stdout(written) {
-    any compare(asked) returned compared {
+    (read_options failed cli.Error { reason: :help, .. }) or any compare(asked) returned compared {
       any read_options() returned options {
         written
           == if options.calls {
@@ -40,7 +47,6 @@ fn main() -> u8 {
     }
   }
 
-  // `--help` ends the program inside `cli.read`, so it isn't a result of 0 here.
   claim (result == 0) == (io.write_stdout returned _)
   claim (result == 1) == (compare failed _)
 
@@ -53,7 +59,10 @@ fn main() -> u8 {
   claim Console.print never called
   claim Console.line never called
 
-  options = read_options() catch e { return cli.report(e) }
+  options = read_options() catch e {
+    return if e.reason is :help { print_help(e.help) } else { cli.report(e) }
+  }
+
   voyage = voyage_file.parse(io.reader_or_stdin(options.file?.path()).read_all()) catch e {
     return complain(2, "{e}")
   }
@@ -65,7 +74,7 @@ fn main() -> u8 {
     report.render(voyage.from, comparison)
   }
 
-  io.write_stdout(output) catch e { return complain(3, "the output is incomplete: {e}") }
+  io.write_stdout(output) catch e { return lost_output(e) }
 
   for warning in report.margin_warnings(comparison) {
     Log.line("steady-speeds: {system.unquoted_line(warning)}")
