@@ -129,6 +129,14 @@ test "a leave_by before leave_from exits with 2" with scenarios {
   })
 }
 
+test "a leave_from on the day before its booking opens exits with 2" with scenarios {
+  with_tool(() => {
+    input = example("genoa.json").replace("06T18:00", "05T18:00")
+    stderr = "steady-speeds: \"legs[0].windows[0]\": leave_from is before it opens\n"
+    expect run_command(each("", "--calls"), input: input) == CommandResult { exit_code: 2, stderr }
+  })
+}
+
 test "a stay that runs past the year 9999 isn't blamed on the tide" with scenarios {
   with_tool(() => {
     reason = "the stay would run past the year 9999"
