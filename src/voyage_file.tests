@@ -166,6 +166,25 @@ test "a time is read exactly, or refused for a rule that it does break" (
   }
 }
 
+// The sample's first booking opens at 08:00 UTC.
+fn limit_at(field: Str, utc_hour: Int?, hours_ahead: Int) -> Text {
+  hour = utc_hour else return ""
+  ", \"{field}\": \"1970-01-01T{clock(60 * (hour + hours_ahead))}:00+{clock(60 * hours_ahead)}\""
+}
+
+test "a booking is read just if opens, leave_from and leave_by are in order, at any offsets" {
+  hours: List<Int?> = [none, 7, 8, 9, 13]
+  (from, by) = (each(hours), each(hours))
+  limits = limit_at("leave_from", from, each(0, 2)) + limit_at("leave_by", by, each(0, 2))
+  verdict = refusal(first_closes, "{first_closes}{limits}")
+  if [8, from else 8, by else 24].is_sorted() {
+    expect verdict == "accepted"
+  } else {
+    blamed = if (by else 24) < max(8, from else 8) { "leave_by" } else { "leave_from" }
+    expect verdict.starts_with("\"legs[0].windows[0]\": {blamed} is before ")
+  }
+}
+
 test "a damaged file is read or refused, and never panics" (position: u16, new_byte: u8?) {
   var source = copy sample.bytes
   at = Int(position) % source.size
