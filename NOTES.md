@@ -32,8 +32,9 @@ The margins ticket can clash with rules 4 and 6, and names neither, so those rul
   port burn nothing.
 - Both ends of a window or a tide are inside it, and so are `leave_from` and `leave_by`. Bookings and
   tides may be listed in any order, and may overlap.
-- A `leave_by` before its booking's `opens` or `leave_from` is a mistake in the file. A booking that's
-  only too short to use is passed over.
+- A `leave_by` before its booking's `opens` or `leave_from` is a mistake in the file. So is a
+  `leave_from` before `opens`, which is checked after those. A booking that's only too short to use is
+  passed over.
 - A ship that's early waits outside the port. One that's held by the tide or by `leave_from` is counted
   as in port.
 - The voyage ends when she leaves the last port, which her booking there has to allow. She needs no

@@ -75,7 +75,7 @@ It's JSON, as in [examples/iberia.json](examples/iberia.json). There are times t
 | `miles` | The whole leg, including its slow zones |
 | `slow_zones` | Optional. Each has a `name`, its `miles` and its `max_knots` |
 | `windows` | Her bookings. She enters from `opens` to `closes`, and leaves under the same booking |
-| `leave_from`, `leave_by` | Optional, in a booking. The earliest and the latest that she may leave under it |
+| `leave_from`, `leave_by` | Optional, in a booking. The earliest and the latest that she may leave under it. Neither may be before `opens` |
 | `tides` | Optional. Each has just `opens` and `closes`. She enters and leaves only in these, so list enough to leave on |
 | `min_stay_minutes` | The shortest stay in that port |
 | `margin_minutes` | Optional. The time to have in hand at that port, a whole number from 0 (the default) to 1440 |

@@ -54,7 +54,8 @@ data BookingEntry {
 }
   where opens.moment <= closes.moment, "closes before it opens",
     is_in_order(opens, leave_by), "leave_by is before it opens",
-    is_in_order(leave_from, leave_by), "leave_by is before leave_from"
+    is_in_order(leave_from, leave_by), "leave_by is before leave_from",
+    is_in_order(opens, leave_from), "leave_from is before it opens"
 
 // A time that's missing sets no limit.
 fn is_in_order(earlier: WholeMinute?, later: WholeMinute?) -> Bool {

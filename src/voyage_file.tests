@@ -101,7 +101,7 @@ test "a booking may have leave_from, leave_by or both" {
   expect booking_with(by).departure == window(any_time.opens, 780)
   expect booking_with("{from}, {by}").departure == window(780, 780)
   expect booking_with(`"leave_by": "1970-01-01T08:00:00Z"`).departure.closes == 480
-  expect booking_with(`"leave_from": "1970-01-01T00:00:00Z"`).departure.opens == 0
+  expect booking_with(`"leave_from": "1970-01-01T08:00:00Z"`).departure.opens == 480
 }
 
 fn offsets(booked: Booking) -> (Int, Int) { (booked.arrival_offset, booked.departure_offset) }

@@ -57,8 +57,8 @@ def limit_leaving(rng, file):
     for leg in file["legs"]:
         for booking in leg["windows"]:
             opens, grid = minute_of(booking["opens"]), rng.choice([1, 20])
-            leave_from = (opens + leg["min_stay_minutes"] + rng.randint(-40, 100)) // grid * grid
-            leave_by = max(opens, leave_from) + rng.randint(0, 120) // grid * grid
+            leave_from = max(opens, (opens + leg["min_stay_minutes"] + rng.randint(-40, 100)) // grid * grid)
+            leave_by = leave_from + rng.randint(0, 120) // grid * grid
             limits = rng.sample([("leave_from", leave_from), ("leave_by", leave_by)], rng.randint(0, 2))
             for field, minute in [("opens", opens), *limits]:
                 booking[field] = local(minute, rng.choice([0, 60, -30, 345, -1439]))
