@@ -62,6 +62,13 @@ test "--calls prints the list of calls in place of the report" with scenarios {
   })
 }
 
+test "the list of calls says so if the last stay ends off the tide" with scenarios {
+  with_tool(() => {
+    expect run_command("--calls", input: example("guadalquivir.json"))
+      == CommandResult { stdout: example("guadalquivir.calls.txt") }
+  })
+}
+
 test "voyages with margins are planned with them in hand" with scenarios {
   name = each("genoa", "seville", "ajaccio")
   with_tool(() => {
