@@ -17,9 +17,9 @@ START = datetime(2027, 1, 1, tzinfo=timezone.utc)
 MINUTE = timedelta(minutes=1)
 ANY_TIME = [(-math.inf, math.inf)]
 
-# `allowed` is when she may arrive, and `exits` is when the tide lets her leave. `stretches` has the
-# miles and the limit of the open water, and then of each slow zone.
-Leg = namedtuple("Leg", "to zone_names stretches allowed exits min_stay bookings margin")
+# `allowed` is when she may arrive, and `exits` is when the tide lets her stay end. `stretches` has
+# the miles and the limit of the open water, and then of each slow zone.
+Leg = namedtuple("Leg", "to zone_names stretches allowed tides exits min_stay bookings margin")
 # Here `allowed` is when she may arrive under this booking, and `zones` are for the list of calls.
 Booking = namedtuple("Booking", "opens closes allowed leave_from leave_by zones")
 Call = namedtuple("Call", "leaves arrives number")
@@ -77,6 +77,7 @@ def read(file):
             zone_names=[zone["name"] for zone in zones],
             stretches=[(open_water, math.inf)] + slow,
             allowed=[span for booking in bookings for span in booking.allowed],
+            tides=tides,
             exits=ANY_TIME if leg is file["legs"][-1] else tides,
             min_stay=leg["min_stay_minutes"],
             bookings=bookings,
@@ -188,6 +189,13 @@ def call_row(leg, call):
     return [leg.to, str(call.number), *spaced, hours(call.leaves - call.arrives)]
 
 
+def tide_note(leg, call):
+    """No agent is given a time to leave that's off the tide, without being told so."""
+    if first_within(leg.tides, call.leaves) == call.leaves:
+        return []
+    return [f"The stay at {leg.to} ends off the listed tides, so she can't sail then.\n"]
+
+
 def warnings(voyage, margins):
     return "".join(
         f"steady-speeds: leg {number}, to {leg.to}, is planned without its {leg.margin}-minute margin: "
@@ -210,7 +218,7 @@ def check_report(voyage, margins, result, call_list):
     assert len(rows) == len(voyage.legs)
     old_speeds, old_fault = old_timetable(voyage)
 
-    now, sums, new_fuel, old_fuel, zone_rows, call_rows = 0, [0, 0, 0], 0, 0, [], []
+    now, sums, new_fuel, old_fuel, zone_rows, call_rows, tide_notes = 0, [0, 0, 0], 0, 0, [], [], []
     for leg, margin, row, old_knots in zip(voyage.legs, margins, rows, old_speeds):
         # A leg that's all slow zone may be shown below the ship's lowest speed at sea.
         knots = max(Fraction(row[2]), voyage.speeds[0])
@@ -220,6 +228,7 @@ def check_report(voyage, margins, result, call_list):
         assert call is not None, row
         arrives, leaves = call.arrives, call.leaves
         call_rows.append(call_row(leg, call))
+        tide_notes += tide_note(leg, call)
 
         burn, old_burn = fuel(voyage, leg, knots), fuel(voyage, leg, old_knots)
         expected = [
@@ -235,7 +244,8 @@ def check_report(voyage, margins, result, call_list):
         sums = [total + part for total, part in zip(sums, parts)]
         now, new_fuel, old_fuel = leaves, new_fuel + burn, old_fuel + old_burn
 
-    assert cells(call_list.stdout) == call_rows, (call_list.stdout, call_rows)
+    call_table, *notes = call_list.stdout.split("\n\n")
+    assert (cells(call_table), notes) == (call_rows, tide_notes), (call_list.stdout, call_rows, tide_notes)
     assert [cells(table) for table in zone_tables] == ([zone_rows] if zone_rows else [])
     assert time_summary == (
         f"The voyage takes {hours(now)}: {hours(sums[0])} sailing, {hours(sums[1])} waiting and "
