@@ -51,6 +51,8 @@ Port    Booking  Arrives                  Leaves                   In port
 Lisbon        1  2027-10-30 09:47 +01:00  2027-10-31 16:00 +00:00    31:13
 Vigo          1  2027-11-01 09:54 +01:00  2027-11-01 14:54 +01:00     5:00
 ```
+She needs no tide to end the voyage. If the last port lists tides and her stay ends off them, the list
+ends with a line that says so.
 
 A leg may ask for a margin. She has it in hand if, had the sailing taken that much longer, she could
 still have made her call under the same booking. It's only held in reserve, and is added to no time

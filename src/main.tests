@@ -62,10 +62,11 @@ test "--calls prints the list of calls in place of the report" with scenarios {
   })
 }
 
-test "the list of calls says so if the last stay ends off the tide" with scenarios {
+test "the list of calls says so if the last stay ends off the tide, and only then" with scenarios {
+  name = each("guadalquivir", "high_water")
   with_tool(() => {
-    expect run_command("--calls", input: example("guadalquivir.json"))
-      == CommandResult { stdout: example("guadalquivir.calls.txt") }
+    expect run_command("--calls", input: example("{name}.json"))
+      == CommandResult { stdout: example("{name}.calls.txt") }
   })
 }
 

@@ -5,7 +5,7 @@ import unicode
 import ./call_list { LocalTime, list_calls }
 import ./comparison { Comparison }
 import ./search { Impossible }
-import ./voyage { Leg, Speed, Time, Voyage }
+import ./voyage { Leg, Speed, Time, Voyage, is_within }
 
 type Tenths = Decimal(1)
 type Thousandths = Decimal(3)
@@ -125,6 +125,15 @@ fn with_offset(local: LocalTime) -> Text {
   "{date_and_time(local.clock)} {sign}{(minutes / 60).zero_pad(2)}:{(minutes % 60).zero_pad(2)}"
 }
 
+// She needs no tide to end the voyage, so only the last port's arrival tides are the listed ones.
+fn last_tide_note(comparison: Comparison) -> Text? {
+  to = (try comparison.voyage.legs.last()).leg.to
+  last = try comparison.new_passages.last()
+  if is_within(to.arrival_tides, last.leaves) { return none }
+  name = printf.replace_control_chars(to.name)
+  "The stay at {name} ends off the listed tides, so she can't sail then.\n"
+}
+
 pub fn render_calls(comparison: Comparison) -> Text {
   var rows: List<List<Text>> = [["Port", "Booking", "Arrives", "Leaves", "In port"]]
   for at, call in list_calls(comparison) {
@@ -137,7 +146,8 @@ pub fn render_calls(comparison: Comparison) -> Text {
     ])
   }
 
-  unicode.format_table(rows, [:left, :right, :left, :left, :right])
+  calls = unicode.format_table(rows, [:left, :right, :left, :left, :right])
+  if last_tide_note(comparison) is some(note) { "{calls}\n{note}" } else { calls }
 }
 
 // A line for each leg that's planned without the margin that was asked for.

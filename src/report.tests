@@ -110,4 +110,12 @@ test "a name can't add a line to the list of calls" {
   expect render_calls(compare(cruise([leg]))).lines().size == 2
 }
 
+test "a last stay may end as the tide closes, and a minute later gets one line to say so" {
+  (stay, line_count) = each((50, 2), (51, 4))
+  var leg = open_leg(1000, deep_port([any_time], stay))
+  leg.to.name = "\nForged"
+  leg.to.arrival_tides = [window(0, 800)]
+  expect render_calls(compare(cruise([leg]))).lines().size == line_count
+}
+
 expect date_and_time(-1) == "1969-12-31 23:59"
