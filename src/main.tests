@@ -78,6 +78,14 @@ test "voyages with margins are planned with them in hand" with scenarios {
   })
 }
 
+test "she hurries, or waits for a later tide, to have her margin on one tide" with scenarios {
+  name = each("same_tide", "later_tide")
+  with_tool(() => {
+    expect run_command("", input: example("{name}.json"))
+      == CommandResult { stdout: example("{name}.txt") }
+  })
+}
+
 fn with_margin(name: Str, was: Int, margin: Str) -> Text {
   example("{name}.json").replace("\"margin_minutes\": {was}", "\"margin_minutes\": {margin}")
 }
