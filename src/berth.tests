@@ -55,13 +55,13 @@ test "she lacks the margin if the delay would cost her the tide to leave on" {
 fn model_has(span: Window, minute: Int) -> Bool { span.opens <= minute and minute <= span.closes }
 
 // The ticket's rule. It tries every minute to leave, then every minute to enter, then every
-// booking of those that are `usable`.
-fn model_choice(to: Port, landfall: Int, usable: [Int]) -> (Int, Int, Int)? {
+// booking and tide to enter on, of those that are `usable`.
+fn model_choice(to: Port, landfall: Int, usable: [(Int, Window)]) -> (Int, Int, Int)? {
   for leaves in landfall..=60 {
     if not to.departure_tides.any(tide => model_has(tide, leaves)) { continue }
     for arrives in landfall..=leaves - to.min_stay {
-      if not to.arrival_tides.any(tide => model_has(tide, arrives)) { continue }
-      for at in usable {
+      for (at, tide) in usable {
+        if not model_has(tide, arrives) { continue }
         booked = to.bookings[at]
         if model_has(booked.arrival, arrives) and model_has(booked.departure, leaves) {
           return (arrives, leaves, at)
@@ -89,15 +89,21 @@ test "it takes the booking and the times that trying every minute does" (
   tides: List<Window> = if each(true, false) { drawn_tides.map(span_of) } else { [any_time] }
   to = booked_port(bookings, stay, tides)
   margin = each(0, drawn_margin)
+  var pairs = List<(Int, Window)>()
+  for at, booked in bookings {
+    for tide in tides {
+      meet = tide.opens <= booked.arrival.closes and booked.arrival.opens <= tide.closes
+      if meet { pairs.push((at, tide)) }
+    }
+  }
+
   for landfall in 0..=46 {
     choice = times(to, landfall, margin).map(((arrives, leaves)) => {
       taken = Berth(to).booking_for(landfall, margin, Call { arrives, leaves })
       (arrives, leaves, Int(taken else panic("a call has a booking")))
     })
 
-    usable = List
-      .filled_by(bookings.size, at => Int(at))
-      .filter(at => model_choice(to, landfall + margin, [at]) is not none)
+    usable = pairs.filter(pair => model_choice(to, landfall + margin, [pair]) is not none)
     expect choice == model_choice(to, landfall, usable)
   }
 }

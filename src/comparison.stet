@@ -34,15 +34,18 @@ pub type Comparison {
   // Each is the total of its own kind of minute, so none can make up for another.
   claim has_sailing_and_stays(@new_totals, @new_passages)
 
-// If the leg takes `delay` minutes longer, the booking that she was to use can still take her.
+// If the leg takes `delay` minutes longer, the booking that she was to use can still take her, on
+// the tide that she was to enter on.
 spec fn keeps_berth(leg: Leg, passage: Passage, delay: Int) -> Bool {
   any booking in leg.to.bookings {
     keeps_to(booking, passage.arrives, passage.leaves) and any late: Call {
       late.arrives >= passage.departs + passage.pace.minutes + delay
         and keeps_to(booking, late.arrives, late.leaves)
         and late.leaves - late.arrives >= leg.to.min_stay
-        and is_in(leg.to.arrival_tides, late.arrives)
         and is_in(leg.to.departure_tides, late.leaves)
+        and any tide in leg.to.arrival_tides {
+          tide.opens <= passage.arrives <= tide.closes and tide.opens <= late.arrives <= tide.closes
+        }
     }
   }
 }
@@ -111,7 +114,7 @@ pub fn compare(asked: Voyage) -> Comparison {
     }
   }
 
-  // A head wind never loses her the berth, if it costs her no more than the margin that she kept.
+  // A head wind never loses her the berth or the tide, if it's within the margin that she kept.
   claim if succeeds {
     every at, passage in result.new_passages {
       keeps_berth(asked.legs[at], passage, result.margins[at])

@@ -120,12 +120,12 @@ fn model_allows(windows: [Window], minute: Int) -> Bool {
   windows.any(each_window => each_window.opens <= minute and minute <= each_window.closes)
 }
 
-// Every pair of minutes at which she may enter and leave under the booking.
-fn model_calls(to: Port, booked: Booking) -> List<(Int, Int)> {
+// Every pair of minutes at which she may enter on the tide, and leave, under the booking.
+fn model_calls(to: Port, booked: Booking, tide: Window) -> List<(Int, Int)> {
   horizon = 100
   var calls = List<(Int, Int)>()
   for arrives in booked.arrival.opens..=booked.arrival.closes {
-    if not model_allows(to.arrival_tides, arrives) { continue }
+    if not model_allows([tide], arrives) { continue }
     for leaves in arrives + to.min_stay..horizon {
       if model_allows([booked.departure], leaves) and model_allows(to.departure_tides, leaves) {
         calls.push((arrives, leaves))
@@ -150,11 +150,13 @@ fn model_best(voyage: PricedVoyage, margins: [Margin]) -> (Int, Int)? {
 
     leaving = Map()
     for booked in priced.leg.to.bookings {
-      calls = model_calls(priced.leg.to, booked)
-      for landfall, fuel in landfalls {
-        if not calls.any(((arrives, _)) => arrives >= landfall + margins[at]) { continue }
-        for (arrives, leaves) in calls {
-          if arrives >= landfall { keep_least(edit leaving, leaves, fuel) }
+      for tide in priced.leg.to.arrival_tides {
+        calls = model_calls(priced.leg.to, booked, tide)
+        for landfall, fuel in landfalls {
+          if not calls.any(((arrives, _)) => arrives >= landfall + margins[at]) { continue }
+          for (arrives, leaves) in calls {
+            if arrives >= landfall { keep_least(edit leaving, leaves, fuel) }
+          }
         }
       }
     }

@@ -20,7 +20,7 @@ ANY_TIME = [(-math.inf, math.inf)]
 # `allowed` is when she may arrive, and `exits` is when the tide lets her stay end. `stretches` has
 # the miles and the limit of the open water, and then of each slow zone.
 Leg = namedtuple("Leg", "to zone_names stretches allowed tides exits min_stay bookings margin")
-# Here `allowed` is when she may arrive under this booking, and `zones` are for the list of calls.
+# Here `allowed` has a span for each tide that meets this booking, and `zones` are for the list of calls.
 Booking = namedtuple("Booking", "opens closes allowed leave_from leave_by zones")
 Call = namedtuple("Call", "leaves arrives number")
 Voyage = namedtuple("Voyage", "speeds tonnes_per_day legs")
@@ -97,9 +97,9 @@ def first_exit(leg, booking, arrives):
     return leaves if leaves is not None and leaves <= booking.leave_by else None
 
 
-def call_under(leg, number, landfall):
+def call_under(leg, number, span, landfall):
     booking = leg.bookings[number - 1]
-    arrives = first_within(booking.allowed, landfall)
+    arrives = first_within([span], landfall)
     if arrives is not None and (leaves := first_exit(leg, booking, arrives)) is not None:
         return Call(leaves, arrives, number)
     return None
@@ -107,9 +107,12 @@ def call_under(leg, number, landfall):
 
 def call_at(leg, landfall, margin=0):
     """The call with the margin that leaves soonest, enters soonest and is listed first, or None."""
-    numbers = range(1, len(leg.bookings) + 1)
-    usable = [number for number in numbers if call_under(leg, number, landfall + margin)]
-    return min((call_under(leg, number, landfall) for number in usable), default=None)
+    return min((
+        call_under(leg, number, span, landfall)
+        for number, booking in enumerate(leg.bookings, 1)
+        for span in booking.allowed
+        if call_under(leg, number, span, landfall + margin)
+    ), default=None)
 
 
 def sailing(leg, knots):
