@@ -21,6 +21,7 @@ The margins ticket can clash with rules 4 and 6, and names neither, so those rul
 8. A margin never moves a booking or a tide, and never shortens a stay.
 9. A voyage with no margins, or with all of them 0, gets the same answers as before there were margins,
    about as quickly.
+10. A delay within a kept margin loses her neither that booking nor the tide that she was to enter on.
 
 ## Other rules
 - A leg has one speed, in tenths of a knot. In a slow zone the ship sails at that or at the limit,
@@ -40,17 +41,18 @@ The margins ticket can clash with rules 4 and 6, and names neither, so those rul
 - The voyage ends when she leaves the last port, which her booking there has to allow. She needs no
   tide for that.
 - She has a leg's margin in hand if, had that leg alone taken so many minutes longer, she could still
-  have made a call under the same booking. A later tide will do, and waiting outside counts toward it.
-  The margin is only held in reserve, and is added to no time that's shown.
+  have made a call under the same booking, and entered on the same listed tide. Where tides overlap,
+  any one that holds both entries will do. She may leave on a later tide, and waiting outside counts
+  toward the margin. It's only held in reserve, and is added to no time that's shown.
 - Taking the legs in order, each keeps its whole margin if the voyage can be sailed with that and the
   margins already kept, for no more fuel than a valid old timetable. Otherwise it's planned with no
   margin, and a line on standard error names the leg. The exit code is still 0.
 - Margins have no part in whether the old timetable is valid, or in whether and why a voyage is refused.
 - Of the timetables with the kept margins in hand, those that burn the least are found, and one that
   ends soonest is chosen. The search is exact, even where that's slow.
-- At her chosen speed, of the bookings that leave her the kept margin, she takes the one that lets her
-  leave soonest, even if she waits outside for it. On a tie she takes the one that lets her enter
-  soonest, and then the first listed.
+- At her chosen speed, of the bookings and tides that leave her the kept margin, she takes those that
+  let her leave soonest, even if she waits outside for them. On a tie she takes those that let her enter
+  soonest, and then the first listed booking.
 - A leg is refused with "no booking that she can reach lets her leave" only if it could be sailed but
   for its own `leave_from` and `leave_by`.
 - The old module is given the windows already cut down to the tides. It aims for the middle of the

@@ -55,8 +55,10 @@ She needs no tide to end the voyage. If the last port lists tides and her stay e
 ends with a line that says so.
 
 A leg may ask for a margin. She has it in hand if, had the sailing taken that much longer, she could
-still have made her call under the same booking. It's only held in reserve, and is added to no time
-that's shown. A margin never costs her the voyage, or takes her over the fuel of a valid old timetable.
+still have made her call under the same booking, and entered on the same tide. She may wait outside
+for a later tide to have it. It's only held in reserve, and is added to no time that's shown.
+
+A margin never costs her the voyage, or takes her over the fuel of a valid old timetable.
 Where it would, that leg is planned with no margin, the exit code is still 0, and standard error says:
 
 ```text
@@ -114,7 +116,8 @@ rules below. Margins have no part in that.
 **Margins**
 - Each leg keeps the whole margin that was asked for, or none.
 - Had a leg's sailing taken longer by its kept margin, she could still have made that call under the
-  same booking. She might have to wait for a later tide, and might then miss the calls after it.
+  same booking, entering on the same listed tide. She might have to leave on a later tide, and any
+  delay might lose her the calls after it.
 - If a valid timetable has all the margins, they're all kept, unless that would take more fuel than a
   valid old timetable burns.
 
@@ -125,8 +128,8 @@ rules below. Margins have no part in that.
 - Each leg's new fuel is the figure that the C estimator returned for that ship, leg and speed.
 
 **Bookings**
-- At her chosen speed, no booking that leaves her the kept margin would let her leave sooner, or leave
-  as soon and enter sooner.
+- At her chosen speed, no booking and tide that leave her the kept margin would let her leave sooner,
+  or leave as soon and enter sooner.
 - The list of calls names the first listed booking that the call keeps to and that leaves her the kept
   margin. Its times are the plan's, at that booking's offsets, or in UTC where an offset would take one
   outside the years 0 to 9999.

@@ -1,6 +1,6 @@
 // When a ship that's off a port enters it and leaves it again.
 import ./tide_table { TideTable }
-import ./voyage { Booking, Margin, Minutes, Port, Time, is_in, keeps_to }
+import ./voyage { Booking, Margin, Minutes, Port, Time, is_in, keeps_to, share_a_tide }
 
 pub data Call { arrives: Time, leaves: Time }
 
@@ -11,20 +11,28 @@ pub spec fn suits_port(to: Port, arrives: Int, leaves: Int) -> Bool {
     and is_in(to.departure_tides, leaves)
 }
 
-// Had the sailing taken `margin` minutes longer, she could still have called under this booking.
-pub spec fn has_in_hand(to: Port, booking: Booking, landfall: Int, margin: Int) -> Bool {
+// Had the sailing taken `margin` minutes longer, she could still have called under this booking,
+// and entered on a tide that her planned entry is on.
+pub spec fn has_in_hand(
+  to: Port,
+  booking: Booking,
+  landfall: Int,
+  margin: Int,
+  arrives: Int,
+) -> Bool {
   any late: Call {
     landfall + margin <= late.arrives
       and suits_port(to, late.arrives, late.leaves)
       and keeps_to(booking, late.arrives, late.leaves)
+      and share_a_tide(to.arrival_tides, arrives, late.arrives)
   }
 }
 
 // A ship that's off the port by `landfall` could enter and leave at these times, under a booking
-// that leaves her the margin.
+// and on a tide that leave her the margin.
 pub spec fn can_call(to: Port, landfall: Int, margin: Int, arrives: Int, leaves: Int) -> Bool {
   landfall <= arrives and suits_port(to, arrives, leaves) and any booking in to.bookings {
-    keeps_to(booking, arrives, leaves) and has_in_hand(to, booking, landfall, margin)
+    keeps_to(booking, arrives, leaves) and has_in_hand(to, booking, landfall, margin, arrives)
   }
 }
 
@@ -53,6 +61,7 @@ data Tides { arrival: TideTable, departure: TideTable, min_stay: Minutes }
 
 spec fn Tides.are_of(self, to: Port) -> Bool {
   @min_stay == to.min_stay
+    and @arrival.is_of(to.arrival_tides)
     and (every time: Int { @arrival.holds(time) == is_in(to.arrival_tides, time) })
     and (every time: Int { @departure.holds(time) == is_in(to.departure_tides, time) })
 }
@@ -136,7 +145,9 @@ pub fn Berth.soonest_call(self, landfall: Int, margin: Margin) -> Call? {
 
   claim if result is none { is_shut_out(@to, landfall, margin) }
 
-  unbooked = try @tides.first_call(landfall, landfall)
+  // She passes up any tide that the delay would lose her.
+  tide = try @tides.arrival.next_tide(landfall + margin)
+  unbooked = try @tides.first_call(max(landfall, tide.opens), landfall)
   delayed = if margin == 0 { unbooked } else { try @tides.first_call(landfall + margin, landfall) }
   var best: Call? = none
   for at, slot in @slots {
@@ -155,7 +166,7 @@ pub fn Berth.soonest_call(self, landfall: Int, margin: Margin) -> Call? {
       }
     }
 
-    // The margin only decides which bookings will do. Her times come from her real landfall.
+    // The delayed call only decides which bookings will do. Her times don't come from it.
     if not slot.is_in_time(delayed) { continue }
 
     // Neither this slot nor a later one can do better.
@@ -176,9 +187,11 @@ pub fn Berth.soonest_call(self, landfall: Int, margin: Margin) -> Call? {
     }
 
     prove suits_port(@to, late.arrives, late.leaves)
+    prove share_a_tide(@to.arrival_tides, call.arrives, late.arrives)
     prove every booking in @to.bookings {
       if slot.is_of(@to, booking) {
-        keeps_to(booking, late.arrives, late.leaves) and has_in_hand(@to, booking, landfall, margin)
+        keeps_to(booking, late.arrives, late.leaves)
+          and has_in_hand(@to, booking, landfall, margin, call.arrives)
       }
     }
 
@@ -191,12 +204,13 @@ pub fn Berth.soonest_call(self, landfall: Int, margin: Margin) -> Call? {
 }
 
 pub spec fn is_under(to: Port, booking: Booking, landfall: Int, margin: Int, call: Call) -> Bool {
-  keeps_to(booking, call.arrives, call.leaves) and has_in_hand(to, booking, landfall, margin)
+  keeps_to(booking, call.arrives, call.leaves)
+    and has_in_hand(to, booking, landfall, margin, call.arrives)
 }
 
 // The position of the first booking that the call keeps to, and that leaves her the margin.
 pub fn Berth.booking_for(self, landfall: Int, margin: Margin, call: Call) -> Size? {
-  proved require suits_port(@to, call.arrives, call.leaves)
+  proved require can_call(@to, landfall, margin, call.arrives, call.leaves)
   claim if result is none {
     every booking in @to.bookings { not is_under(@to, booking, landfall, margin, call) }
   }

@@ -40,11 +40,22 @@ test "waiting outside counts toward the margin" {
   expect [80, 81].map(landfall => times(to, landfall, 120)) == [(200, 200), none]
 }
 
-test "a later tide leaves her the margin only if it's under the same booking" {
-  tides = [window(100, 110), window(800, 810)]
-  expect times(booked_port([booking(window(0, 800))], 0, tides), 100, 30) == (100, 100)
-  bookings = [booking(window(0, 799)), booking(window(800, 900))]
-  expect times(booked_port(bookings, 0, tides), 100, 30) == (800, 800)
+test "she waits for a later tide if the delay would lose her this one, under any booking" {
+  tides = [window(100, 130), window(800, 810)]
+  closes = each(799, 800)
+  to = booked_port([booking(window(0, closes)), booking(window(800, 900))], 0, tides)
+  expect [100, 101].map(landfall => times(to, landfall, 30)) == [(100, 100), (800, 800)]
+}
+
+test "where tides overlap, one of them has to hold both entries" {
+  to = booked_port([booking(any_time)], 0, [window(0, 110), window(100, 300)])
+  expect [80, 81, 105].map(landfall => times(to, landfall, 30))
+    == [(80, 80), (100, 100), (105, 105)]
+}
+
+test "after the delay she may leave on a later tide" {
+  to = booked_port([booking(any_time)], 60, [window(0, 180), window(800, 810)])
+  expect times(to, 120, 30) == (120, 180)
 }
 
 test "she lacks the margin if the delay would cost her the tide to leave on" {

@@ -25,7 +25,7 @@ fn local_time(utc: Time, offset: Offset) -> LocalTime {
 // The call keeps to the booking, which leaves her the margin.
 spec fn will_do(to: Port, booking: Booking, margin: Int, passage: Passage) -> Bool {
   keeps_to(booking, passage.arrives, passage.leaves)
-    and has_in_hand(to, booking, passage.departs + passage.pace.minutes, margin)
+    and has_in_hand(to, booking, passage.departs + passage.pace.minutes, margin, passage.arrives)
 }
 
 // The booking that's named will do, and none that's listed before it would.

@@ -15,8 +15,13 @@ spec fn are_in_order(tides: [Window]) -> Bool {
 
 pub spec fn TideTable.holds(self, time: Int) -> Bool { is_in(@tides, time) }
 
+pub spec fn TideTable.is_of(self, listed: [Window]) -> Bool {
+  (every tide in @tides { listed.has(tide) }) and every tide in listed { is_inside(tide, @tides) }
+}
+
 pub fn TideTable.new(listed: [Window]) -> TideTable {
   claim every time: Int { result.holds(time) == is_in(listed, time) }
+  claim result.is_of(listed)
 
   by_opening = listed.sorted_by(tide => tide.opens)
   var tides = List<Window>()
@@ -35,6 +40,16 @@ pub fn TideTable.new(listed: [Window]) -> TideTable {
   TideTable { tides }
 }
 
+// Of the tides that haven't closed by `time`, the first to open.
+pub fn TideTable.next_tide(self, time: Int) -> Window? {
+  claim if result is some(next) { @tides.has(next) and time <= next.closes }
+  claim every tide in @tides {
+    if time <= tide.closes { result is some(next) and next.opens <= tide.opens }
+  }
+
+  @tides.get(@tides.partition_point(tide => tide.closes < time))
+}
+
 // The first minute from `time` on that's on a tide.
 pub fn TideTable.first_from(self, time: Int) -> Time? {
   claim if result is some(first) { time <= first and @holds(first) }
@@ -42,6 +57,6 @@ pub fn TideTable.first_from(self, time: Int) -> Time? {
     if time <= later and @holds(later) { result is some(first) and first <= later }
   }
 
-  next = try @tides.get(@tides.partition_point(tide => tide.closes < time))
+  next = try @next_tide(time)
   Time(max(next.opens, time))
 }

@@ -84,6 +84,12 @@ pub spec fn is_in(windows: [Window], time: Int) -> Bool {
   any window in windows { window.opens <= time <= window.closes }
 }
 
+pub spec fn share_a_tide(tides: [Window], first: Int, second: Int) -> Bool {
+  any tide in tides {
+    tide.opens <= first <= tide.closes and tide.opens <= second <= tide.closes
+  }
+}
+
 // It's a minute of the calendar, and the tide is out. That's never so in a port with no tide.
 pub spec fn is_off_tide(tides: [Window], time: Int) -> Bool {
   is_in([any_time], time) and not is_in(tides, time)
