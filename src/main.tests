@@ -109,6 +109,37 @@ test "with a smaller margin the earlier booking will do" with scenarios {
   })
 }
 
+fn genoa_with(margins: [Int; 3]) -> Text {
+  example("genoa.json")
+    .replace(": 30\n", ": {margins[0]}\n")
+    .replace(": 45\n", ": {margins[1]}\n")
+    .replace(": 20\n", ": {margins[2]}\n")
+}
+
+fn cut(leg: Str, from: Str, to: Str) -> Text {
+  "steady-speeds: The margin on leg {leg}, is cut from {from} to {to}.\n"
+}
+
+test "she keeps as much of a margin as she can, and each cut is named" with scenarios {
+  with_tool(() => {
+    expect run_command("", input: genoa_with([90, 90, 90])).stderr == ""
+    expect run_command("", input: genoa_with([120, 120, 120])) == CommandResult {
+      stdout: example("genoa.one_cut.txt"),
+      stderr: cut("3, to Genoa", "2:00", "0:36"),
+    }
+
+    expect run_command("", input: genoa_with([600, 600, 20])) == CommandResult {
+      stdout: example("genoa.two_cuts.txt"),
+      stderr: cut("1, to Palma", "10:00", "5:26") + cut("2, to Marseille", "10:00", "0:05"),
+    }
+
+    expect run_command("--calls", input: example("palma.json")) == CommandResult {
+      stdout: example("palma.calls.txt"),
+      stderr: cut("1, to Palma", "1:07", "1:06"),
+    }
+  })
+}
+
 // Flat out she'd have 480 minutes in hand, and the old module has 120.
 test "a margin that gives way is warned of, and the voyage is still planned" with scenarios {
   (options, margin) = (each("", "--calls"), each("300", "1440"))
