@@ -1,6 +1,6 @@
 // The new timetable beside the old module's, for one voyage.
 import ./berth { Call }
-import ./orders { Order, as_timetable, can_be_sailed_by, leave_margins }
+import ./orders { Order, as_timetable, can_be_sailed_by, leave_margins, leave_more }
 import ./pricing { PricedVoyage, has_estimated_fuel, is_same_voyage, price }
 import ./search { Impossible, calls_soonest, has_obstacle }
 import ./shore { is_old_modules, old_timetable }
@@ -135,6 +135,15 @@ pub fn compare(asked: Voyage) -> Comparison {
         and (result.margins == wanted
           or (result.old_fault is none
             and fuel_of(as_timetable(asked, result.voyage, orders)) > result.old_fuel))
+    }
+  }
+
+  // No margin is cut further than it has to be. Orders that leave her more of one, and no less of
+  // any other, would burn more than a valid old timetable.
+  claim every orders: List<Order> {
+    if succeeds and can_be_sailed_by(asked, orders) and leave_more(asked, result.margins, orders) {
+      result.old_fault is none
+        and fuel_of(as_timetable(asked, result.voyage, orders)) > result.old_fuel
     }
   }
 

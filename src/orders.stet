@@ -31,6 +31,15 @@ pub spec fn leave_margins(asked: Voyage, margins: [Margin], orders: [Order]) -> 
   }
 }
 
+// They leave her these margins, and another minute of one that's less than was asked for.
+pub spec fn leave_more(asked: Voyage, margins: [Margin], orders: [Order]) -> Bool {
+  leave_margins(asked, margins, orders) and any at, order in orders {
+    landfall = order.departs + asked.legs[at].sailing_minutes(order.speed)
+    margins[at] < asked.legs[at].margin
+      and can_call(asked.legs[at].to, landfall, margins[at] + 1, order.arrives, order.leaves)
+  }
+}
+
 // The same speeds and times, with each leg's minutes and fuel at that speed. It's always valid, so
 // the search, which tries every valid timetable, leaves out no orders that the ship could obey.
 // Only claims call it, but it isn't a `spec fn`, since its list has to fit the code's types.

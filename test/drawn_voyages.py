@@ -10,8 +10,8 @@ from collections import Counter
 from functools import cache, partial
 
 from report_check import (
-    call_at, check_report, date, file_of, first_within, fuel, local, minute_of, old_timetable,
-    read, run, sailing, window,
+    call_at, check_report, date, file_of, first_within, fuel, local, margins_to_keep, minute_of,
+    old_timetable, read, run, sailing, window,
 )
 
 
@@ -113,24 +113,23 @@ def best(voyage, paces, margins):
     return min(((total, ends) for ends, total in leaving.items()), default=None)
 
 
-def margins_to_keep(voyage, paces):
-    """Each leg in turn keeps its margin, unless that would break rule 4 or 6 in NOTES.md."""
+def affordable_margins(voyage, paces):
+    """The margins that she keeps without breaking rule 4 or 6 in NOTES.md."""
     old_speeds, old_fault = old_timetable(voyage)
     old_fuel = sum(fuel(voyage, leg, knots) for leg, knots in zip(voyage.legs, old_speeds))
-    kept = [0] * len(voyage.legs)
-    for at, leg in enumerate(voyage.legs):
-        if leg.margin == 0:
-            continue
-        tried = kept[:at] + [leg.margin] + kept[at + 1:]
-        found = best(voyage, paces, tried)
+
+    def can_keep(margins):
+        found = best(voyage, paces, margins)
         if found is None:
-            seen["a margin can't be sailed"] += 1
+            fate = "a margin can't be sailed"
         elif not old_fault and found[0] > old_fuel:
-            seen["a margin burns too much"] += 1
+            fate = "a margin burns too much"
         else:
-            seen["a margin is kept"] += 1
-            kept = tried
-    return kept
+            fate = "a margin is kept"
+        seen[fate] += 1
+        return fate == "a margin is kept"
+
+    return margins_to_keep(voyage, can_keep)
 
 
 # The draws have to reach each way in which a run can end.
@@ -144,6 +143,9 @@ ENDINGS = [
     "when no tide is left",
     "can't leave within its booking",
     "no booking that she can reach lets her leave",
+    "is cut from",
+    "to 0:00.",
+    "ends off the listed tides",
 ]
 
 MARGIN_FATES = ["a margin is kept", "a margin can't be sailed", "a margin burns too much"]
@@ -158,12 +160,12 @@ def check(seed, file, paces):
             for each in (result, call_list):
                 assert (each.returncode, each.stdout, each.stderr) == (1, "", reason), each
         else:
-            margins = margins_to_keep(voyage, paces)
+            margins = affordable_margins(voyage, paces)
             found = check_report(voyage, margins, result, call_list)
             assert found == best(voyage, paces, margins), result
     except AssertionError as error:
         raise AssertionError(f"with seed {seed}: {file}") from error
-    seen.update(ending for ending in ENDINGS if ending in result.stdout + result.stderr)
+    seen.update(ending for ending in ENDINGS if ending in result.stdout + result.stderr + call_list.stdout)
 
 
 for seed in range(1000):

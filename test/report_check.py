@@ -3,6 +3,7 @@
 It's written from README.md and NOTES.md, and uses nothing of the program's, so it also covers the
 reading and printing that no proof does. Times are minutes from START, and fuel is in kilograms.
 """
+import bisect
 import json
 import math
 import os
@@ -12,6 +13,7 @@ from collections import namedtuple
 from datetime import datetime, timedelta, timezone
 from decimal import ROUND_HALF_UP, Decimal
 from fractions import Fraction
+from functools import partial
 
 START = datetime(2027, 1, 1, tzinfo=timezone.utc)
 MINUTE = timedelta(minutes=1)
@@ -199,13 +201,28 @@ def tide_note(leg, call):
     return [f"The stay at {leg.to} ends off the listed tides, so she can't sail then.\n"]
 
 
-def warnings(voyage, margins):
-    return "".join(
-        f"steady-speeds: leg {number}, to {leg.to}, is planned without its {leg.margin}-minute margin: "
-        "keeping it would miss a call or burn more than a valid old timetable\n"
+def margins_to_keep(voyage, can_keep):
+    """The whole margins that `can_keep` allows, in order, and then the most of each of the others."""
+    kept = [0] * len(voyage.legs)
+
+    def is_too_much(at, margin):
+        return not can_keep(kept[:at] + [margin] + kept[at + 1:])
+
+    for at, leg in enumerate(voyage.legs):
+        if leg.margin > 0 and not is_too_much(at, leg.margin):
+            kept[at] = leg.margin
+    for at, leg in enumerate(voyage.legs):
+        if kept[at] < leg.margin:
+            kept[at] = bisect.bisect_left(range(1, leg.margin), True, key=partial(is_too_much, at))
+    return kept
+
+
+def cut_lines(voyage, margins):
+    return [
+        f"The margin on leg {number}, to {leg.to}, is cut from {hours(leg.margin)} to {hours(margin)}.\n"
         for number, (leg, margin) in enumerate(zip(voyage.legs, margins), 1)
         if margin != leg.margin
-    )
+    ]
 
 
 def check_report(voyage, margins, result, call_list):
@@ -214,9 +231,14 @@ def check_report(voyage, margins, result, call_list):
     `margins` are those that she should keep, and `call_list` is the run with --calls. Returns the
     new timetable's fuel and its end.
     """
+    cuts = cut_lines(voyage, margins)
     for each in (result, call_list):
-        assert (each.returncode, each.stderr) == (0, warnings(voyage, margins)), each
-    _, passages, *zone_tables, time_summary, fuel_summary = result.stdout.split("\n\n")
+        assert (each.returncode, each.stderr) == (0, "".join(f"steady-speeds: {cut}" for cut in cuts)), each
+    sections = result.stdout.split("\n\n")
+    if cuts:
+        assert sections.pop() == "".join(cuts), (result.stdout, cuts)
+        sections[-1] += "\n"
+    _, passages, *zone_tables, time_summary, fuel_summary = sections
     rows = cells(passages)
     assert len(rows) == len(voyage.legs)
     old_speeds, old_fault = old_timetable(voyage)
