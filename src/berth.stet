@@ -73,7 +73,14 @@ fn Tides.first_call(self, arrive_from: Int, leave_from: Int) -> Call? {
   Call { arrives, leaves }
 }
 
-// A booking, which starts with the soonest call that the tides and the stay allow under it.
+// The latest that they let her enter and leave, up to these times.
+fn Tides.last_call(self, arrive_by: Int, leave_by: Int) -> Call? {
+  leaves = try @departure.last_until(leave_by)
+  arrives = try @arrival.last_until(min(leaves - @min_stay, arrive_by))
+  Call { arrives, leaves }
+}
+
+// A booking, as the soonest and the latest calls that the tides and the stay allow under it.
 data Slot { soonest: Call, latest: Call }
 
 fn Slot.is_in_time(self, call: Call) -> Bool {
@@ -81,7 +88,12 @@ fn Slot.is_in_time(self, call: Call) -> Bool {
 }
 
 // A port, with what's the same for every landfall worked out once.
-pub type Berth { pub readonly to: read Port, tides: Tides, slots: List<Slot> }
+pub type Berth {
+  pub readonly to: read Port,
+  tides: Tides,
+  slots: List<Slot>,
+  enter_by: List<Time>,  // For each slot, the latest entry under it or any before it.
+}
   claim @tides.are_of(@to)
   claim every slot in @slots {
     any booking in @to.bookings { slot.is_of(@to, booking) }
@@ -90,12 +102,31 @@ pub type Berth { pub readonly to: read Port, tides: Tides, slots: List<Slot> }
   claim every later in 0..@slots.size {
     every at in 0..later { @slots[at].soonest.leaves <= @slots[later].soonest.leaves }
   }
+  claim @enter_by.size == @slots.size
+    and every at, time in @enter_by { is_latest_entry(@slots, at, time) }
+
+spec fn is_latest_entry(slots: [Slot], last: Int, time: Int) -> Bool {
+  last < slots.size
+    and (every at in 0..=last { slots[at].latest.arrives <= time })
+    and any at in 0..=last { slots[at].latest.arrives == time }
+}
+
+fn latest_entries(slots: [Slot]) -> List<Time> {
+  claim result.size == slots.size and every at, time in result { is_latest_entry(slots, at, time) }
+
+  var times = List<Time>()
+  for slot in slots {
+    times.push(max(slot.latest.arrives, times.last() else slot.latest.arrives))
+  }
+
+  times
+}
 
 spec fn Slot.is_of(self, to: Port, booking: Booking) -> Bool {
-  @latest.arrives == booking.arrival.closes
-    and @latest.leaves == booking.departure.closes
-    and keeps_to(booking, @soonest.arrives, @soonest.leaves)
+  keeps_to(booking, @soonest.arrives, @soonest.leaves)
     and suits_port(to, @soonest.arrives, @soonest.leaves)
+    and keeps_to(booking, @latest.arrives, @latest.leaves)
+    and suits_port(to, @latest.arrives, @latest.leaves)
 }
 
 spec fn Slot.spans(self, call: Call) -> Bool {
@@ -124,12 +155,13 @@ pub fn Berth.new(to: Port) -> Berth {
   var slots = List<Slot>()
   for booking in to.bookings {
     soonest = tides.first_call(booking.arrival.opens, booking.departure.opens) else continue
-    latest = Call { arrives: booking.arrival.closes, leaves: booking.departure.closes }
+    latest = tides.last_call(booking.arrival.closes, booking.departure.closes) else continue
     slot = Slot { soonest, latest }
     if slot.is_in_time(soonest) { slots.push(slot) }
   }
 
-  Berth { to, tides, slots: slots.sorted_by(slot => slot.soonest.leaves) }
+  in_order = slots.sorted_by(slot => slot.soonest.leaves)
+  Berth { to, tides, enter_by: latest_entries(in_order), slots: in_order }
 }
 
 // She takes the call that leaves sooner, and on a tie the one that enters sooner.
@@ -201,6 +233,40 @@ pub fn Berth.soonest_call(self, landfall: Int, margin: Margin) -> Call? {
   }
 
   best
+}
+
+pub spec fn can_be_away(to: Port, landfall: Int, margin: Int, away_by: Int) -> Bool {
+  any call: Call {
+    can_call(to, landfall, margin, call.arrives, call.leaves) and call.leaves <= away_by
+  }
+}
+
+// The latest that she may be off a port, as she's planned to and after a delay.
+pub data Deadline { planned: Time, delayed: Time }
+
+// How late she may be off the port, if she's to be planned to leave it by `away_by`.
+pub fn Berth.deadline(self, away_by: Int) -> Deadline? {
+  claim every landfall: Int {
+    every margin: Margin {
+      if can_be_away(@to, landfall, margin, away_by) {
+        result is some(due) and landfall <= due.planned and landfall + margin <= due.delayed
+      }
+    }
+  }
+
+  claim every landfall: Int {
+    every margin: Margin {
+      if result is some(due) and landfall <= due.planned and landfall + margin <= due.delayed {
+        can_be_away(@to, landfall, margin, away_by)
+      }
+    }
+  }
+
+  unbooked = try @tides.last_call(away_by, away_by)
+  tide = try @tides.arrival.last_tide(unbooked.arrives)
+  in_time = @slots.partition_point(slot => slot.soonest.leaves <= away_by)
+  booked = try @enter_by.get(in_time - 1)
+  Deadline { planned: unbooked.arrives, delayed: min(tide.closes, booked) }
 }
 
 pub spec fn is_under(to: Port, booking: Booking, landfall: Int, margin: Int, call: Call) -> Bool {

@@ -86,17 +86,20 @@ fn model_choice(to: Port, landfall: Int, usable: [(Int, Window)]) -> (Int, Int, 
 
 fn span_of(span: (Small, Small)) -> Window { window(2 * span.0, 2 * span.0 + span.1) }
 
+fn bookings_of(drafts: [((Small, Small), (Small, Small)?)]) -> List<Booking> {
+  drafts.map(((arrival, departure)) => Booking {
+    arrival: span_of(arrival),
+    departure: departure.map(span => span_of(span)) else any_time,
+  })
+}
+
 test "it takes the booking and the times that trying every minute does" (
   drafts: List<((Small, Small), (Small, Small)?)>,
   drawn_tides: List<(Small, Small)>,
   stay: Small,
   drawn_margin: Small,
 ) {
-  bookings = drafts.map(((arrival, departure)) => Booking {
-    arrival: span_of(arrival),
-    departure: departure.map(span => span_of(span)) else any_time,
-  })
-
+  bookings = bookings_of(drafts)
   tides: List<Window> = if each(true, false) { drawn_tides.map(span_of) } else { [any_time] }
   to = booked_port(bookings, stay, tides)
   margin = each(0, drawn_margin)
@@ -116,5 +119,24 @@ test "it takes the booking and the times that trying every minute does" (
 
     usable = pairs.filter(pair => model_choice(to, landfall + margin, [pair]) is not none)
     expect choice == model_choice(to, landfall, usable)
+  }
+}
+
+test "a deadline allows just the landfalls from which she's away in time" (
+  drafts: List<((Small, Small), (Small, Small)?)>,
+  drawn_tides: List<(Small, Small)>,
+  stay: Small,
+  margin: Small,
+) {
+  tides: List<Window> = if each(true, false) { drawn_tides.map(span_of) } else { [any_time] }
+  to = booked_port(bookings_of(drafts), stay, tides)
+  port_berth = Berth(to)
+  for landfall in -16..=46 {
+    soonest = port_berth.soonest_call(landfall, margin)
+    for away_by in 0..=60 {
+      is_allowed = port_berth.deadline(away_by) is some(due)
+        and landfall <= min(due.planned, due.delayed - margin)
+      expect is_allowed == (soonest is some(call) and call.leaves <= away_by)
+    }
   }
 }

@@ -60,3 +60,24 @@ pub fn TideTable.first_from(self, time: Int) -> Time? {
   next = try @next_tide(time)
   Time(max(next.opens, time))
 }
+
+// Of the tides that have opened by `time`, the last to close.
+pub fn TideTable.last_tide(self, time: Int) -> Window? {
+  claim if result is some(last) { @tides.has(last) and last.opens <= time }
+  claim every tide in @tides {
+    if tide.opens <= time { result is some(last) and tide.closes <= last.closes }
+  }
+
+  @tides.get(@tides.partition_point(tide => tide.opens <= time) - 1)
+}
+
+// The last minute up to `time` that's on a tide.
+pub fn TideTable.last_until(self, time: Int) -> Time? {
+  claim if result is some(last) { last <= time and @holds(last) }
+  claim every earlier: Int {
+    if earlier <= time and @holds(earlier) { result is some(last) and earlier <= last }
+  }
+
+  last = try @last_tide(time)
+  Time(min(last.closes, time))
+}
