@@ -1,12 +1,7 @@
 # Notes
 
 ## Open questions about the spec
-The margins ticket can clash with rules 4 and 6, and names neither, so those rules win.
-1. What if a margin can't be had at any speed? By rule 6 the voyage isn't refused. That leg is planned
-   with no margin, and a warning says so. Should she keep part of it, or the voyage be refused?
-2. What if the margins would burn more than a valid old timetable? By rule 4 they give way, the later
-   legs' first, with the same warning. Should an old timetable that lacks a margin count as not valid,
-   so that the margins can be kept whatever they cost?
+None.
 
 ## Rules that must always hold
 1. We never arrive outside a port's window, and never enter or leave a tidal port off the tide.
@@ -22,6 +17,7 @@ The margins ticket can clash with rules 4 and 6, and names neither, so those rul
 9. A voyage with no margins, or with all of them 0, gets the same answers as before there were margins,
    about as quickly.
 10. A delay within a kept margin loses her neither that booking nor the tide that she was to enter on.
+11. No margin is cut further than it has to be, and the report names every cut.
 
 ## Other rules
 - A leg has one speed, in tenths of a knot. In a slow zone the ship sails at that or at the limit,
@@ -45,8 +41,9 @@ The margins ticket can clash with rules 4 and 6, and names neither, so those rul
   any one that holds both entries will do. She may leave on a later tide, and waiting outside counts
   toward the margin. It's only held in reserve, and is added to no time that's shown.
 - Taking the legs in order, each keeps its whole margin if the voyage can be sailed with that and the
-  margins already kept, for no more fuel than a valid old timetable. Otherwise it's planned with no
-  margin, and a line on standard error names the leg. The exit code is still 0.
+  margins already kept, for no more fuel than a valid old timetable. Then each of the others, in
+  order, keeps the most whole minutes that it can on those terms.
+- A cut margin doesn't change the exit code, even if its line on standard error can't be written.
 - Margins have no part in whether the old timetable is valid, or in whether and why a voyage is refused.
 - Of the timetables with the kept margins in hand, those that burn the least are found, and one that
   ends soonest is chosen. The search is exact, even where that's slow.

@@ -121,9 +121,9 @@ pub fn compare(asked: Voyage) -> Comparison {
     }
   }
 
-  // A leg keeps the margin that was asked for, or none.
+  // No leg keeps more than the margin that was asked for.
   claim if succeeds {
-    every at, leg in asked.legs { result.margins[at] == leg.margin or result.margins[at] == 0 }
+    every at, leg in asked.legs { result.margins[at] <= leg.margin }
   }
 
   // She never goes without one when there are orders that leave her them all, unless those would

@@ -26,13 +26,13 @@ test "the old module can dawdle past leave_by, and then burn less than the new t
   expect (comparison.old_fuel, comparison.new_totals.fuel) == (5000, 11_250)
 }
 
-test "a margin is kept up to the fuel of a valid old timetable, and then gives way" {
+test "a margin is kept up to the fuel of a valid old timetable, and is cut there" {
   to = deep_port([window(400, 600)])  // The old module aims for minute 500.
   kept = compare(cruise([open_leg(1000, to, margin: 100)]))
   expect kept.margins == [100] and (kept.new_totals.fuel, kept.old_fuel) == (7200, 7200)
-  dropped = compare(cruise([open_leg(1000, to, margin: 101)]))
-  expect dropped.margins == [0] and (dropped.new_totals.fuel, dropped.old_fuel) == (5000, 7200)
-  expect dropped.old_fault is none and dropped.old_passages == kept.old_passages
+  cut = compare(cruise([open_leg(1000, to, margin: 101)]))
+  expect cut.margins == [100] and (cut.new_totals.fuel, cut.old_fuel) == (7200, 7200)
+  expect cut.old_fault is none and cut.old_passages == kept.old_passages
 }
 
 test "an old timetable that isn't valid doesn't limit a margin" {

@@ -76,8 +76,8 @@ fn main() -> u8 {
 
   io.write_stdout(output) catch e { return lost_output(e) }
 
-  for warning in report.margin_warnings(comparison) {
-    Log.line("steady-speeds: {system.unquoted_line(warning)}")
+  for cut in report.margin_cuts(comparison) {
+    Log.line("steady-speeds: {system.unquoted_line(cut)}")
   }
 
   0

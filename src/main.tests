@@ -140,15 +140,13 @@ test "she keeps as much of a margin as she can, and each cut is named" with scen
   })
 }
 
-// Flat out she'd have 480 minutes in hand, and the old module has 120.
-test "a margin that gives way is warned of, and the voyage is still planned" with scenarios {
-  (options, margin) = (each("", "--calls"), each("300", "1440"))
+// Flat out she'd have 480 minutes in hand, and at the old module's speed 121.
+test "a cut margin gets the calls that asking for that much would" with scenarios {
+  (margin, shown) = each(("300", "5:00"), ("1440", "24:00"))
   with_tool(() => {
-    stdout = run_command(options, input: with_margin("messina", 60, "0")).stdout
-    warning = "leg 1, to Messina, is planned without its {margin}-minute margin"
-    reason = "keeping it would miss a call or burn more than a valid old timetable"
-    expect run_command(options, input: with_margin("messina", 60, margin))
-      == CommandResult { stdout, stderr: "steady-speeds: {warning}: {reason}\n" }
+    stdout = run_command("--calls", input: with_margin("messina", 60, "121")).stdout
+    expect run_command("--calls", input: with_margin("messina", 60, margin))
+      == CommandResult { stdout, stderr: cut("1, to Messina", shown, "2:01") }
   })
 }
 

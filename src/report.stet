@@ -106,6 +106,19 @@ fn fuel_summary(comparison: Comparison) -> Text {
   "New fuel: {tonnes(new_fuel)} t\nOld fuel: {tonnes(old_fuel)} t\n{verdict}\n"
 }
 
+// A line for each leg that keeps less than the margin that was asked for.
+pub fn margin_cuts(comparison: Comparison) -> List<Text> {
+  var lines = List<Text>()
+  for at, priced in comparison.voyage.legs {
+    (wanted, kept) = (priced.leg.margin, comparison.margins[at])
+    if kept == wanted { continue }
+    leg = "leg {at + 1}, to {printf.replace_control_chars(priced.leg.to.name)}"
+    lines.push("The margin on {leg}, is cut from {hours(wanted)} to {hours(kept)}.")
+  }
+
+  lines
+}
+
 pub fn render(from: Str, comparison: Comparison) -> Text {
   origin = printf.replace_control_chars(from)
   var sections: List<Text> = [
@@ -116,6 +129,8 @@ pub fn render(from: Str, comparison: Comparison) -> Text {
   if slow_zone_table(comparison) is some(zones) { sections.push(zones) }
   sections.push(time_summary(comparison))
   sections.push(fuel_summary(comparison))
+  cuts = margin_cuts(comparison)
+  if not cuts.is_empty() { sections.push(cuts.join("\n") + "\n") }
   sections.join("\n")
 }
 
@@ -148,19 +163,6 @@ pub fn render_calls(comparison: Comparison) -> Text {
 
   calls = unicode.format_table(rows, [:left, :right, :left, :left, :right])
   if last_tide_note(comparison) is some(note) { "{calls}\n{note}" } else { calls }
-}
-
-// A line for each leg that's planned without the margin that was asked for.
-pub fn margin_warnings(comparison: Comparison) -> List<Text> {
-  reason = "keeping it would miss a call or burn more than a valid old timetable"
-  var lines = List<Text>()
-  for at, priced in comparison.voyage.legs {
-    if comparison.margins[at] == priced.leg.margin { continue }
-    leg = "leg {at + 1}, to {priced.leg.to.name}"
-    lines.push("{leg}, is planned without its {priced.leg.margin}-minute margin: {reason}")
-  }
-
-  lines
 }
 
 fn soonest_time(minute: Int) -> Text {

@@ -38,6 +38,11 @@ test "an old timetable that runs past the year 9999 isn't blamed on the tide" {
     .ends_with("The old timetable isn't valid: leg 1, to Port, runs past the year 9999.\n")
 }
 
+test "a margin that's cut to nothing is still named" {
+  expect report_of([open_leg(1000, deep_port([window(300, 300)]), margin: 1)])
+    .ends_with("as it can.\n\nThe margin on leg 1, to Port, is cut from 0:01 to 0:00.\n")
+}
+
 test "a leg that's all slow zone never shows a speed above the limit" {
   canal = SlowZone { name: "Canal", distance: 100, limit: 50 }
   text = report_of([Leg { open_water: 0, slow_zones: [canal], to: deep_port([window(120, 120)]) }])
@@ -47,10 +52,10 @@ test "a leg that's all slow zone never shows a speed above the limit" {
 test "a name can't add a line to the report" {
   var first = open_leg(1000, deep_port([window(300, 900)]))
   first.slow_zones = [SlowZone { name: "\nForged", distance: 1, limit: 200 }]
-  var second = open_leg(1000, deep_port([window(600, 800)]))
+  var second = open_leg(1000, deep_port([window(600, 800)]), margin: 1440)
   second.to.name = "\nForged"
   text = render("\nForged", compare(cruise([first, second])))
-  expect text.count("Forged") == 4 and not text.contains("\nForged")
+  expect text.count("Forged") == 5 and not text.contains("\nForged")
 }
 
 fn outcome(voyage: Voyage) -> Text {

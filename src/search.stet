@@ -86,7 +86,7 @@ pub spec fn calls_soonest(legs: [PricedLeg], margins: [Margin], passages: [Passa
 }
 
 // The frontiers start with the voyage, and each way in one can be sailed from the one before.
-spec fn are_sound(voyage: PricedVoyage, margins: [Margin], frontiers: [List<Way>]) -> Bool {
+pub spec fn are_sound(voyage: PricedVoyage, margins: [Margin], frontiers: [List<Way>]) -> Bool {
   margins.size == voyage.legs.size
     and 1 <= frontiers.size <= voyage.legs.size + 1
     and (every way in frontiers[0] { way.time == voyage.departs and way.fuel == 0 })
@@ -111,7 +111,7 @@ spec fn misses_nothing(departures: [Way], priced: PricedLeg, margin: Int, next: 
 }
 
 // The frontiers start with the voyage, and none leaves out a way that's worth keeping.
-spec fn are_complete(voyage: PricedVoyage, margins: [Margin], frontiers: [List<Way>]) -> Bool {
+pub spec fn are_complete(voyage: PricedVoyage, margins: [Margin], frontiers: [List<Way>]) -> Bool {
   margins.size == voyage.legs.size
     and 1 <= frontiers.size <= voyage.legs.size + 1
     and covers(frontiers[0], voyage.departs, 0)
@@ -261,6 +261,33 @@ fn trace_back(
   backward.reversed()
 }
 
+// The cheapest timetable, from frontiers that reach the last port.
+pub fn cheapest_along(
+  voyage: PricedVoyage,
+  margins: [Margin],
+  frontiers: [List<Way>],
+) -> List<Passage> {
+  proved require frontiers.size == voyage.legs.size + 1 and frontiers[voyage.legs.size].size > 0
+  proved require are_sound(voyage, margins, frontiers) and are_complete(voyage, margins, frontiers)
+  claim is_valid(voyage, result) and is_unbeaten(voyage, margins, result)
+  claim calls_soonest(voyage.legs, margins, result)
+  claim every way in frontiers[voyage.legs.size] { fuel_of(result) <= way.fuel }
+
+  endings = frontiers[voyage.legs.size]
+  best = endings.find_min_by(way => (way.fuel, way.time)) else panic("no frontier is empty")
+  prove every rival: List<Passage> {
+    if is_valid(voyage, rival) and has_margins(voyage, margins, rival) {
+      covers(endings, end_of(voyage.departs, rival), fuel_of(rival))
+    }
+  } by {
+    if is_valid(voyage, rival) and has_margins(voyage, margins, rival) {
+      keeps_up(voyage, margins, frontiers, rival, voyage.legs.size)
+    }
+  }
+
+  trace_back(voyage, margins, frontiers, best)
+}
+
 pub fn cheapest_timetable(voyage: PricedVoyage, margins: [Margin]) -> List<Passage> {
   require margins.size == voyage.legs.size
   claim if succeeds {
@@ -302,17 +329,5 @@ pub fn cheapest_timetable(voyage: PricedVoyage, margins: [Margin]) -> List<Passa
     frontiers.push(departures)
   }
 
-  endings = frontiers[voyage.legs.size]
-  best = endings.find_min_by(way => (way.fuel, way.time)) else panic("no frontier is empty")
-  prove every rival: List<Passage> {
-    if is_valid(voyage, rival) and has_margins(voyage, margins, rival) {
-      covers(endings, end_of(voyage.departs, rival), fuel_of(rival))
-    }
-  } by {
-    if is_valid(voyage, rival) and has_margins(voyage, margins, rival) {
-      keeps_up(voyage, margins, frontiers, rival, voyage.legs.size)
-    }
-  }
-
-  trace_back(voyage, margins, frontiers, best)
+  cheapest_along(voyage, margins, frontiers)
 }

@@ -2,11 +2,13 @@
 //
 // A margin gives way to two rules: a voyage that can be sailed is never refused, and it never burns
 // more than a valid old timetable. That timetable's fuel is the `limit` here.
+import ./berth { Berth }
 import ./frontier { Way }
 import ./pricing { PricedVoyage }
 import ./search { Impossible, call_at, calls_soonest, cheapest_timetable, has_obstacle, sail }
+import ./search { cheapest_along }
 import ./timetable { Passage, fuel_of, has_margins, is_unbeaten, is_valid, totals }
-import ./voyage { Booking, Margin, Port, Window, any_time }
+import ./voyage { Margin, Port, any_time }
 
 // `margins` has what she keeps in hand on each leg.
 pub data Plan { margins: List<Margin>, passages: List<Passage> }
@@ -21,67 +23,66 @@ pub spec fn is_affordable(voyage: PricedVoyage, limit: Int?, passages: [Passage]
   is_valid(voyage, passages) and if limit is some(most) { fuel_of(passages) <= most }
 }
 
-// The calendar, run backward. In it the latest time is the soonest, so the search can find it.
-fn mirrored_time(time: Int) -> Int { any_time.opens + any_time.closes - time }
-
-fn mirrored_window(window: Window) -> Window {
-  Window { opens: mirrored_time(window.closes), closes: mirrored_time(window.opens) }
-}
-
-fn mirrored_port(to: Port) -> Port {
-  Port {
-    name: to.name,
-    bookings: to.bookings.map(booking => Booking {
-      arrival: mirrored_window(booking.departure),
-      departure: mirrored_window(booking.arrival),
-    }),
-    arrival_tides: to.departure_tides.map(mirrored_window),
-    departure_tides: to.arrival_tides.map(mirrored_window),
-    min_stay: to.min_stay,
-  }
-}
-
-// For each leg, a frontier of the ways to sail the legs after it with no margins. A way has the
-// latest that she may leave this leg's port, mirrored, and the fuel that she then has to burn.
-fn ways_onward(voyage: PricedVoyage) -> List<List<Way>> {
-  var onward: List<List<Way>> = [[Way { time: any_time.opens, fuel: 0, previous: 0, pace: 0 }]]
-  for at in reverse 1..voyage.legs.size {
-    priced = voyage.legs[at]
-    onward.push(sail(call_at(onward[onward.size - 1], mirrored_port(priced.leg.to), 0), priced))
+// A way onward has the latest time from which she can finish the voyage, and the fuel that she then
+// has to burn. The time is negated, so that lower is better, as in any frontier.
+//
+// Given the ways onward from leaving a port, these are the ways onward from being off it.
+fn ways_in(exits: [Way], to: Port, margin: Margin) -> List<Way> {
+  port_berth = Berth(to)
+  var ways = List<Way>()
+  for exit in exits {
+    due = port_berth.deadline(-exit.time) else continue
+    frontier.add(edit ways, Way { ..exit, time: -min(due.planned, due.delayed - margin) })
   }
 
-  onward.reverse()
+  ways
+}
+
+// The ways onward with these margins, from the start of each leg and from the end of the voyage.
+fn ways_onward(voyage: PricedVoyage, margins: [Margin]) -> List<List<Way>> {
+  var onward = List.filled(voyage.legs.size, List<Way>())
+  onward.push([Way { time: -any_time.closes, fuel: 0, previous: 0, pace: 0 }])
+  for at, priced in reverse voyage.legs {
+    onward[at] = sail(ways_in(onward[at + 1], priced.leg.to, margins[at]), priced)
+  }
+
   onward
 }
 
-fn can_finish(departure: Way, onward: [Way], limit: Int?) -> Bool {
-  // Fuel falls along a frontier, so the last way that she's in time for is the cheapest.
-  in_time = onward.partition_point(way => departure.time <= mirrored_time(way.time))
-  rest = onward[..in_time].last() else return false
-  if limit is some(most) { departure.fuel + rest.fuel <= most } else { true }
-}
+fn is_over(limit: Int?, fuel: Int) -> Bool { limit is some(most) and fuel > most }
 
-// Each leg in turn keeps its margin, if the voyage can then still be finished within the limit.
-// Knowing the ways onward saves a whole search for each leg.
-fn margins_to_keep(voyage: PricedVoyage, limit: Int?) -> List<Margin> {
-  claim result.size == voyage.legs.size
-  claim every at, margin in result { margin == voyage.legs[at].leg.margin or margin == 0 }
-
-  onward = ways_onward(voyage)
-  var kept = List<Margin>()
-  var departures: List<Way> = [Way { time: voyage.departs, fuel: 0, previous: 0, pace: 0 }]
-  for at, priced in voyage.legs {
-    landfalls = sail(departures, priced)
-    departures = call_at(landfalls, priced.leg.to, priced.leg.margin)
-    if departures.any(way => can_finish(way, onward[at], limit)) {
-      kept.push(priced.leg.margin)
-    } else {
-      kept.push(0)
-      departures = call_at(landfalls, priced.leg.to, 0)
-    }
+// The most that she can have in hand at a port, and still finish the voyage within the limit.
+fn most_in_hand(landfalls: [Way], to: Port, exits: [Way], limit: Int?) -> Int {
+  port_berth = Berth(to)
+  var most = 0
+  for exit in exits {
+    // Fuel falls along a frontier, so the landfalls that burn too much come first.
+    too_fast = landfalls.partition_point(way => is_over(limit, way.fuel + exit.fuel))
+    soonest = landfalls.get(too_fast) else continue
+    due = port_berth.deadline(-exit.time) else continue
+    if soonest.time <= due.planned { most = max(most, due.delayed - soonest.time) }
   }
 
-  kept
+  most
+}
+
+type Share = all_or_none | any_part
+
+// Each leg in turn gets as much more of its margin as it can, without taking any from the others.
+// Knowing the ways onward saves a whole search for each leg.
+fn raise_margins(voyage: PricedVoyage, limit: Int?, plan: Plan, share: Share) -> Plan {
+  onward = ways_onward(voyage, plan.margins)
+  var margins = copy plan.margins
+  var frontiers: List<List<Way>> = [[Way { time: voyage.departs, fuel: 0, previous: 0, pace: 0 }]]
+  for at, priced in voyage.legs {
+    landfalls = sail(frontiers[at], priced)
+    wanted = priced.leg.margin
+    most = Margin(min(wanted, most_in_hand(landfalls, priced.leg.to, onward[at + 1], limit)))
+    if most == wanted or share is :any_part { margins[at] = most }
+    frontiers.push(call_at(landfalls, priced.leg.to, margins[at]))
+  }
+
+  Plan { passages: cheapest_along(voyage, margins, frontiers), margins }
 }
 
 fn plan_within(voyage: PricedVoyage, limit: Int?, margins: [Margin]) -> Plan? {
@@ -99,7 +100,7 @@ fn plan_within(voyage: PricedVoyage, limit: Int?, margins: [Margin]) -> Plan? {
   }
 
   passages = cheapest_timetable(voyage, margins) catch Impossible { .. } { return none }
-  if limit is some(most) and totals(passages).fuel > most { return none }
+  if is_over(limit, totals(passages).fuel) { return none }
   Plan { margins, passages }
 }
 
@@ -114,9 +115,9 @@ pub fn plan_voyage(voyage: PricedVoyage, limit: Int?) -> Plan {
     }
   }
 
-  // A leg keeps its whole margin or none of it, and none is given up if they can all be afforded.
+  // No leg keeps more than it asked for, and no margin is cut if they can all be afforded.
   claim if succeeds {
-    every at, margin in result.margins { margin == voyage.legs[at].leg.margin or margin == 0 }
+    every at, margin in result.margins { margin <= voyage.legs[at].leg.margin }
   }
 
   claim every rival: List<Passage> {
@@ -138,11 +139,13 @@ pub fn plan_voyage(voyage: PricedVoyage, limit: Int?) -> Plan {
   }
 
   wanted = voyage.legs.map(priced => priced.leg.margin)
-  if wanted.any(margin => margin > 0) {
-    if plan_within(voyage, limit, wanted) is some(plan) { return plan }
-    if plan_within(voyage, limit, margins_to_keep(voyage, limit)) is some(plan) { return plan }
-  }
+  wants_any = wanted.any(margin => margin > 0)
+  if wants_any and plan_within(voyage, limit, wanted) is some(plan) { return plan }
 
   margins = List.filled(voyage.legs.size, Margin(0))
-  Plan { margins, passages: cheapest_timetable(voyage, margins) }
+  bare = Plan { margins, passages: cheapest_timetable(voyage, margins) }
+  if not wants_any or is_over(limit, totals(bare.passages).fuel) { return bare }
+
+  with_whole = raise_margins(voyage, limit, bare, :all_or_none)
+  raise_margins(voyage, limit, with_whole, :any_part)
 }

@@ -1,6 +1,12 @@
 #!/usr/bin/env python3
 """Checks the built program's report on large voyages."""
-from report_check import call_at, check_report, file_of, local, minute_of, read, run, sailing, window
+import re
+import resource
+from functools import cache
+
+from report_check import (
+    call_at, check_report, file_of, local, margins_to_keep, minute_of, read, run, sailing, window,
+)
 
 
 def world_cruise(leg_count, window_minutes):
@@ -47,20 +53,47 @@ def with_margins(file, too_long=()):
 
 
 def margins_flat_out(voyage):
-    """The margins that she has at top speed. On these voyages, no other has to give way."""
-    now, margins = 0, []
-    for leg in voyage.legs:
-        landfall = now + sailing(leg, voyage.speeds[-1])
-        margins.append(leg.margin if call_at(leg, landfall, leg.margin) else 0)
-        now = call_at(leg, landfall, margins[-1]).leaves
-    return margins
+    """The margins that she has at top speed. On these voyages, the fuel cuts none further."""
+    @cache
+    def next_call(at, departs, margin):
+        leg = voyage.legs[at]
+        return call_at(leg, departs + sailing(leg, voyage.speeds[-1]), margin)
+
+    def can_keep(margins):
+        now = 0
+        for at, margin in enumerate(margins):
+            if (call := next_call(at, now, margin)) is None:
+                return False
+            now = call.leaves
+        return True
+
+    return margins_to_keep(voyage, can_keep)
 
 
-def check(file, warnings=0):
+def check(file, cuts=0):
     voyage, result = read(file), run(file)
     check_report(voyage, margins_flat_out(voyage), result, run(file, "--calls"))
     assert "\nSaved: " in result.stdout
-    assert len(result.stderr.splitlines()) == warnings
+    assert len(result.stderr.splitlines()) == cuts
+
+
+def check_every_margin_cut():
+    """The fuel runs out here, so the margins that she keeps are taken from what's printed."""
+    file = with_margins(world_cruise(leg_count=100, window_minutes=24 * 60), too_long=range(100))
+
+    # She's held in each port and can't make up much time, so she's never a whole day early.
+    for leg in file["legs"]:
+        leg.pop("tides", None)
+        leg["windows"][0]["leave_from"] = local(minute_of(leg["windows"][0]["opens"]) + 720 + 480)
+    file["ship"]["max_knots"] = 19
+
+    before = resource.getrusage(resource.RUSAGE_CHILDREN).ru_utime
+    result = run(file)
+    seconds = resource.getrusage(resource.RUSAGE_CHILDREN).ru_utime - before
+    assert seconds < 5, f"it took {seconds:.0f} s"
+    kept = [60 * int(hours) + int(minutes) for hours, minutes in re.findall(r"(\d+):(\d+)\.", result.stderr)]
+    assert len(kept) == 100, kept
+    check_report(read(file), kept, result, run(file, "--calls"))
 
 
 check(world_cruise(leg_count=300, window_minutes=24 * 60))
@@ -68,4 +101,5 @@ check(world_cruise(leg_count=100, window_minutes=7 * 24 * 60))
 check(booked_cruise(leg_count=300))
 check(largest_numbers())
 check(with_margins(world_cruise(leg_count=300, window_minutes=24 * 60)))
-check(with_margins(booked_cruise(leg_count=300), too_long=range(0, 300, 7)), warnings=13)
+check(with_margins(booked_cruise(leg_count=300), too_long=range(0, 300, 7)), cuts=13)
+check_every_margin_cut()

@@ -15,13 +15,13 @@ SHIP = {"min_knots": 10, "max_knots": 10, "tonnes_per_day_at_max": 2.4}
 LEG = {"to": "Port", "miles": 10, "min_stay_minutes": 0}
 
 
-def check(legs, ends, tonnes, warnings=0):
+def check(legs, ends, tonnes, cuts=0):
     before = resource.getrusage(resource.RUSAGE_CHILDREN).ru_utime
     result = run(file_of(SHIP, legs))
     seconds = resource.getrusage(resource.RUSAGE_CHILDREN).ru_utime - before
     lines = result.stderr.splitlines()
-    assert (result.returncode, len(lines)) == (0, warnings), lines[:5]
-    assert all("is planned without its" in line for line in lines), lines[:5]
+    assert (result.returncode, len(lines)) == (0, cuts), lines[:5]
+    assert all(line.endswith("is cut from 0:01 to 0:00.") for line in lines), lines[:5]
     assert f"It ends at {date(ends)}.\n\nNew fuel: {tonnes:.3f} t\n" in result.stdout
     assert seconds < CPU_SECONDS, f"it took {seconds:.0f} s"
 
@@ -51,12 +51,12 @@ def many_legs():
 
 
 def many_margins():
-    """Every other leg has no time to spare, so its margin gives way."""
+    """Every other leg has no time to spare, so its margin is cut."""
     legs = [
         LEG | {"windows": [window(60 * hour, 60 * hour + hour % 2)], "margin_minutes": 1}
         for hour in range(1, COUNT + 1)
     ]
-    check(legs, ends=60 * COUNT, tonnes=COUNT / 10, warnings=COUNT // 2)
+    check(legs, ends=60 * COUNT, tonnes=COUNT / 10, cuts=COUNT // 2)
 
 
 def many_slow_zones():
