@@ -1,6 +1,6 @@
 // When a ship that's off a port enters it and leaves it again.
 import ./tide_table { TideTable }
-import ./voyage { Booking, Margin, Minutes, Port, Time, is_in, keeps_to, share_a_tide }
+import ./voyage { Booking, Margin, Minutes, Port, Time, Window, is_in, keeps_to, share_a_tide }
 
 pub data Call { arrives: Time, leaves: Time }
 
@@ -127,6 +127,12 @@ spec fn Slot.is_of(self, to: Port, booking: Booking) -> Bool {
     and suits_port(to, @soonest.arrives, @soonest.leaves)
     and keeps_to(booking, @latest.arrives, @latest.leaves)
     and suits_port(to, @latest.arrives, @latest.leaves)
+    and every call: Call {
+      if keeps_to(booking, call.arrives, call.leaves)
+          and suits_port(to, call.arrives, call.leaves) {
+        @spans(call)
+      }
+    }
 }
 
 spec fn Slot.spans(self, call: Call) -> Bool {
@@ -134,11 +140,11 @@ spec fn Slot.spans(self, call: Call) -> Bool {
     and @soonest.leaves <= call.leaves <= @latest.leaves
 }
 
-// Whatever call the booking allows, its slot does too.
+// A booking that allows any call has a slot.
 spec fn has_slot(slots: [Slot], to: Port, booking: Booking) -> Bool {
   every call: Call {
     if keeps_to(booking, call.arrives, call.leaves) and suits_port(to, call.arrives, call.leaves) {
-      any slot in slots { slot.is_of(to, booking) and slot.spans(call) }
+      any slot in slots { slot.is_of(to, booking) }
     }
   }
 }
@@ -181,6 +187,18 @@ pub fn Berth.soonest_call(self, landfall: Int, margin: Margin) -> Call? {
   tide = try @tides.arrival.next_tide(landfall + margin)
   unbooked = try @tides.first_call(max(landfall, tide.opens), landfall)
   delayed = if margin == 0 { unbooked } else { try @tides.first_call(landfall + margin, landfall) }
+  prove every other: Call {
+    if can_call(@to, landfall, margin, other.arrives, other.leaves) {
+      unbooked.arrives <= other.arrives and unbooked.leaves <= other.leaves
+    }
+  }
+
+  prove every other: Call {
+    if can_call(@to, landfall, margin, other.arrives, other.leaves) {
+      any slot in @slots { slot.spans(other) and slot.is_in_time(delayed) }
+    }
+  }
+
   var best: Call? = none
   for at, slot in @slots {
     invariant if best is some(so_far) {
@@ -241,6 +259,34 @@ pub spec fn can_be_away(to: Port, landfall: Int, margin: Int, away_by: Int) -> B
   }
 }
 
+// She's planned to make the sooner of the two calls. After the delay, she leaves as late as she
+// may.
+proof fn is_away_under(
+  to: Port,
+  slot: Slot,
+  unbooked: Call,
+  tide: Window,
+  landfall: Int,
+  margin: Margin,
+) {
+  require any booking in to.bookings { slot.is_of(to, booking) }
+  require suits_port(to, unbooked.arrives, unbooked.leaves)
+  require slot.soonest.arrives <= unbooked.arrives, slot.soonest.leaves <= unbooked.leaves
+  require to.arrival_tides.has(tide), tide.opens <= unbooked.arrives <= tide.closes
+  require landfall <= unbooked.arrives, landfall + margin <= min(tide.closes, slot.latest.arrives)
+  claim can_be_away(to, landfall, margin, unbooked.leaves)
+
+  call = Call {
+    arrives: min(unbooked.arrives, slot.latest.arrives),
+    leaves: min(unbooked.leaves, slot.latest.leaves),
+  }
+
+  late = Call { arrives: min(tide.closes, slot.latest.arrives), leaves: slot.latest.leaves }
+  prove suits_port(to, late.arrives, late.leaves)
+  prove share_a_tide(to.arrival_tides, call.arrives, late.arrives)
+  prove can_call(to, landfall, margin, call.arrives, call.leaves)
+}
+
 // The latest that she may be off a port, as she's planned to and after a delay.
 pub data Deadline { planned: Time, delayed: Time }
 
@@ -265,7 +311,42 @@ pub fn Berth.deadline(self, away_by: Int) -> Deadline? {
   unbooked = try @tides.last_call(away_by, away_by)
   tide = try @tides.arrival.last_tide(unbooked.arrives)
   in_time = @slots.partition_point(slot => slot.soonest.leaves <= away_by)
+  prove every at, slot in @slots { (at < in_time) == (slot.soonest.leaves <= away_by) }
   booked = try @enter_by.get(in_time - 1)
+  prove every slot in @slots {
+    if slot.soonest.leaves <= away_by { slot.latest.arrives <= booked }
+  }
+
+  prove every landfall: Int {
+    every margin: Margin {
+      if can_be_away(@to, landfall, margin, away_by) { landfall + margin <= tide.closes }
+    }
+  }
+
+  prove every landfall: Int {
+    every margin: Margin {
+      if can_be_away(@to, landfall, margin, away_by) { landfall + margin <= booked }
+    }
+  }
+
+  prove every slot in @slots {
+    every landfall: Int {
+      every margin: Margin {
+        if slot.soonest.leaves <= away_by
+            and landfall <= unbooked.arrives
+            and landfall + margin <= min(tide.closes, slot.latest.arrives) {
+          can_be_away(@to, landfall, margin, away_by)
+        }
+      }
+    }
+  } by {
+    if slot.soonest.leaves <= away_by
+        and landfall <= unbooked.arrives
+        and landfall + margin <= min(tide.closes, slot.latest.arrives) {
+      is_away_under(@to, slot, unbooked, tide, landfall, margin)
+    }
+  }
+
   Deadline { planned: unbooked.arrives, delayed: min(tide.closes, booked) }
 }
 

@@ -10,11 +10,23 @@ pub spec fn covers(frontier: [Way], time: Int, fuel: Int) -> Bool {
   any way in frontier { way.time <= time and way.fuel <= fuel }
 }
 
+pub spec fn is_in_order(frontier: [Way]) -> Bool {
+  every later in 0..frontier.size {
+    every at in 0..later {
+      frontier[at].time <= frontier[later].time and frontier[at].fuel >= frontier[later].fuel
+    }
+  }
+}
+
 // Adds a way that's no earlier than those already there, unless it saves nothing.
 pub fn add(edit frontier: List<Way>, way: Way) {
   claim every kept in frontier { kept == way or (old frontier).has(kept) }
   claim covers(frontier, way.time, way.fuel)
   claim every earlier in old frontier { covers(frontier, earlier.time, earlier.fuel) }
+  claim if is_in_order(old frontier)
+      and (every earlier in old frontier { earlier.time <= way.time }) {
+    is_in_order(frontier)
+  }
 
   if frontier.last() is some(last) {
     if last.time <= way.time and last.fuel <= way.fuel { return }
@@ -28,11 +40,18 @@ pub fn merge(left: [Way], right: [Way]) -> List<Way> {
   claim every way in result { left.has(way) or right.has(way) }
   claim every way in left { covers(result, way.time, way.fuel) }
   claim every way in right { covers(result, way.time, way.fuel) }
+  claim if is_in_order(left) and is_in_order(right) { is_in_order(result) }
 
   var merged = List<Way>(), i = 0, j = 0
   while i < left.size or j < right.size {
     invariant every k in 0..i { covers(merged, left[k].time, left[k].fuel) }
     invariant every k in 0..j { covers(merged, right[k].time, right[k].fuel) }
+    invariant if is_in_order(left) and is_in_order(right) {
+      is_in_order(merged) and every way in merged {
+        (i == left.size or way.time <= left[i].time)
+          and (j == right.size or way.time <= right[j].time)
+      }
+    }
 
     if j == right.size or (i < left.size and left[i].time <= right[j].time) {
       add(edit merged, left[i])

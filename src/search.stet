@@ -3,8 +3,8 @@
 // It goes from port to port, keeping the frontier of the times at which the ship can leave and the
 // fuel that each takes. Then it traces the cheapest way back from the last port. It assumes nothing
 // about the estimator's curve, and a gap between windows costs it nothing, however long.
-import ./berth { Berth, Call, can_call, is_shut_out, is_soonest_call, suits_port }
-import ./frontier { Way, covers }
+import ./berth { Berth, Call, can_be_away, can_call, is_shut_out, is_soonest_call, suits_port }
+import ./frontier { Way, covers, is_in_order }
 import ./pricing { PricedLeg, PricedVoyage }
 import ./timetable { Passage, can_sail, end_of, fuel_of, is_unbeaten, is_valid, keeps_rules }
 import ./timetable { has_margin, has_margins }
@@ -149,6 +149,8 @@ pub fn sail(departures: [Way], priced: PricedLeg) -> List<Way> {
     }
   }
 
+  claim if is_in_order(departures) { is_in_order(result) }
+
   var landfalls = List<Way>()
   for index, pace in priced.paces {
     at_this_pace = List.filled_by(departures.size, previous => Way {
@@ -181,9 +183,26 @@ pub fn call_at(landfalls: [Way], to: Port, margin: Margin) -> List<Way> {
     }
   }
 
+  claim if is_in_order(landfalls) { is_in_order(result) }
+
   port_berth = Berth(to)
   var departures = List<Way>()
-  for landfall in landfalls {
+  for at, landfall in landfalls {
+    invariant every done in 0..at {
+      every call: Call {
+        if can_call(to, landfalls[done].time, margin, call.arrives, call.leaves) {
+          covers(departures, call.leaves, landfalls[done].fuel)
+        }
+      }
+    }
+
+    invariant if is_in_order(landfalls) { is_in_order(departures) }
+    invariant if is_in_order(landfalls) and at < landfalls.size {
+      every way in departures {
+        not can_be_away(to, landfalls[at].time, margin, way.time - 1)
+      }
+    }
+
     call = port_berth.soonest_call(landfall.time, margin) else continue
     frontier.add(edit departures, Way { ..landfall, time: call.leaves })
   }
