@@ -7,7 +7,7 @@ import ./shore { is_old_modules, old_timetable }
 import ./timetable { Fault, Passage, Totals, first_fault, totals }
 import ./timetable { has_margin, has_sailing_and_stays, fuel_of, is_unbeaten, is_valid }
 import ./voyage { Leg, Margin, Voyage, is_in, keeps_to }
-import ./weather { Plan, plan_voyage }
+import ./weather { Plan, is_affordable, plan_voyage }
 
 pub type Comparison {
   pub readonly voyage: PricedVoyage,
@@ -183,6 +183,12 @@ pub fn compare(asked: Voyage) -> Comparison {
   Plan { margins, passages: new_passages } = plan_voyage(voyage, limit)
   prove every at, passage in new_passages { has_margin(asked.legs[at].to, margins[at], passage) }
   prove every at, passage in new_passages { keeps_berth(asked.legs[at], passage, margins[at]) }
+  prove every orders: List<Order> {
+    if can_be_sailed_by(asked, orders) and leave_more(asked, margins, orders) {
+      not is_affordable(voyage, limit, as_timetable(asked, voyage, orders))
+    }
+  }
+
   new_totals = totals(new_passages)
   Comparison { voyage, margins, new_passages, old_passages, old_fault, new_totals, old_fuel }
 }

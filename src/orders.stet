@@ -2,7 +2,7 @@
 // paces or fuel, and doesn't use `is_valid`, so that a mistake there can't hide a wrong refusal.
 import ./berth { can_call }
 import ./pricing { PricedVoyage, is_same_voyage }
-import ./timetable { Passage, has_margins, is_valid }
+import ./timetable { Passage, has_margins, has_more, is_valid }
 import ./voyage { Leg, Margin, Ship, Speed, Time, Voyage, is_in, keeps_to_one }
 
 // What a master is told for one leg.
@@ -49,6 +49,10 @@ pub fn as_timetable(asked: Voyage, voyage: PricedVoyage, orders: [Order]) -> Lis
   claim is_valid(voyage, result)
   claim every margins: List<Margin> {
     if leave_margins(asked, margins, orders) { has_margins(voyage, margins, result) }
+  }
+
+  claim every margins: List<Margin> {
+    if leave_more(asked, margins, orders) { has_more(voyage, margins, result) }
   }
 
   List.filled_by(orders.size, at => Passage {

@@ -61,7 +61,7 @@ spec fn is_soonest_exit(to: Port, landfall: Int, margin: Int, leaves: Int) -> Bo
   any arrives: Int { is_soonest_call(to, landfall, margin, arrives, leaves) }
 }
 
-spec fn is_departure(departures: [Way], priced: PricedLeg, margin: Int, way: Way) -> Bool {
+pub spec fn is_departure(departures: [Way], priced: PricedLeg, margin: Int, way: Way) -> Bool {
   follows(departures, priced, way)
     and is_soonest_exit(
       priced.leg.to,
@@ -98,7 +98,7 @@ pub spec fn are_sound(voyage: PricedVoyage, margins: [Margin], frontiers: [List<
 }
 
 // Whatever passage follows one of the departures, some way in `next` does at least as well.
-spec fn misses_nothing(departures: [Way], priced: PricedLeg, margin: Int, next: [Way]) -> Bool {
+pub spec fn misses_nothing(departures: [Way], priced: PricedLeg, margin: Int, next: [Way]) -> Bool {
   every way in departures {
     every passage: Passage {
       if way.time <= passage.departs
@@ -122,7 +122,7 @@ pub spec fn are_complete(voyage: PricedVoyage, margins: [Margin], frontiers: [Li
 
 // At each port, the frontier does at least as well as any valid timetable with the margins has so
 // far.
-proof fn keeps_up(
+pub proof fn keeps_up(
   voyage: PricedVoyage,
   margins: [Margin],
   frontiers: [List<Way>],
@@ -130,7 +130,11 @@ proof fn keeps_up(
   at: Int,
 ) {
   require are_complete(voyage, margins, frontiers), 0 <= at < frontiers.size
-  require is_valid(voyage, rival), has_margins(voyage, margins, rival)
+  require is_valid(voyage, rival)
+  require every done in 0..at {
+    has_margin(voyage.legs[done].leg.to, margins[done], rival[done])
+  }
+
   claim covers(
     frontiers[at],
     if at == 0 { voyage.departs } else { rival[at - 1].leaves },
@@ -140,15 +144,40 @@ proof fn keeps_up(
   if at > 0 { keeps_up(voyage, margins, frontiers, rival, at - 1) }
 }
 
+pub spec fn has_every_landfall(departures: [Way], priced: PricedLeg, landfalls: [Way]) -> Bool {
+  every way in departures {
+    every pace in priced.paces {
+      covers(landfalls, way.time + pace.minutes, way.fuel + pace.fuel)
+    }
+  }
+}
+
+pub spec fn has_every_call(landfalls: [Way], to: Port, margin: Int, next: [Way]) -> Bool {
+  every landfall in landfalls {
+    every call: Call {
+      if can_call(to, landfall.time, margin, call.arrives, call.leaves) {
+        covers(next, call.leaves, landfall.fuel)
+      }
+    }
+  }
+}
+
+pub proof fn misses_no_passage(
+  departures: [Way],
+  priced: PricedLeg,
+  margin: Int,
+  landfalls: [Way],
+  next: [Way],
+) {
+  require has_every_landfall(departures, priced, landfalls)
+  require has_every_call(landfalls, priced.leg.to, margin, next)
+  claim misses_nothing(departures, priced, margin, next)
+}
+
 // The ways to get to the approach of the leg's port.
 pub fn sail(departures: [Way], priced: PricedLeg) -> List<Way> {
   claim every way in result { is_landfall(departures, priced, way) }
-  claim every way in departures {
-    every pace in priced.paces {
-      covers(result, way.time + pace.minutes, way.fuel + pace.fuel)
-    }
-  }
-
+  claim has_every_landfall(departures, priced, result)
   claim if is_in_order(departures) { is_in_order(result) }
 
   var landfalls = List<Way>()
@@ -175,14 +204,7 @@ pub fn call_at(landfalls: [Way], to: Port, margin: Margin) -> List<Way> {
     }
   }
 
-  claim every landfall in landfalls {
-    every call: Call {
-      if can_call(to, landfall.time, margin, call.arrives, call.leaves) {
-        covers(result, call.leaves, landfall.fuel)
-      }
-    }
-  }
-
+  claim has_every_call(landfalls, to, margin, result)
   claim if is_in_order(landfalls) { is_in_order(result) }
 
   port_berth = Berth(to)
@@ -332,7 +354,7 @@ pub fn cheapest_timetable(voyage: PricedVoyage, margins: [Margin]) -> List<Passa
 
     landfalls = sail(frontiers[at], priced)
     departures = call_at(landfalls, priced.leg.to, margins[at])
-    prove misses_nothing(frontiers[at], priced, margins[at], departures)
+    proof misses_no_passage(frontiers[at], priced, margins[at], landfalls, departures)
     if departures.is_empty() {
       prove every rival: List<Passage> {
         not (is_valid(voyage, rival) and has_margins(voyage, margins, rival))

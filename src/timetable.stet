@@ -49,6 +49,14 @@ pub spec fn has_margins(voyage: PricedVoyage, margins: [Margin], passages: [Pass
     and every at, passage in passages { has_margin(voyage.legs[at].leg.to, margins[at], passage) }
 }
 
+// It has these margins, and another minute of one that's less than was asked for.
+pub spec fn has_more(voyage: PricedVoyage, margins: [Margin], passages: [Passage]) -> Bool {
+  has_margins(voyage, margins, passages) and any at, passage in passages {
+    margins[at] < voyage.legs[at].leg.margin
+      and has_margin(voyage.legs[at].leg.to, margins[at] + 1, passage)
+  }
+}
+
 // No valid timetable with these margins burns less, and none that burns the same ends sooner.
 pub spec fn is_unbeaten(voyage: PricedVoyage, margins: [Margin], passages: [Passage]) -> Bool {
   every rival: List<Passage> {

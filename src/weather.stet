@@ -2,13 +2,17 @@
 //
 // A margin gives way to two rules: a voyage that can be sailed is never refused, and it never burns
 // more than a valid old timetable. That timetable's fuel is the `limit` here.
-import ./berth { Berth }
-import ./frontier { Way }
-import ./pricing { PricedVoyage }
+import ./berth { Berth, Call, can_be_away, can_call }
+import ./frontier { Way, covers, is_in_order }
+import ./pricing { PricedLeg, PricedVoyage }
 import ./search { Impossible, call_at, calls_soonest, cheapest_timetable, has_obstacle, sail }
-import ./search { cheapest_along }
+import ./search { are_complete, are_sound, cheapest_along, is_departure, keeps_up }
+import ./search { has_every_landfall, misses_no_passage }
 import ./timetable { Passage, fuel_of, has_margins, is_unbeaten, is_valid, totals }
+import ./timetable { has_margin, has_more, keeps_rules }
 import ./voyage { Margin, Port, any_time }
+
+part proofs/weather
 
 // `margins` has what she keeps in hand on each leg.
 pub data Plan { margins: List<Margin>, passages: List<Passage> }
@@ -19,8 +23,33 @@ pub spec fn is_best(voyage: PricedVoyage, margins: [Margin], passages: [Passage]
     and is_unbeaten(voyage, margins, passages)
 }
 
+spec fn fits(limit: Int?, fuel: Int) -> Bool {
+  if limit is some(most) { fuel <= most }
+}
+
 pub spec fn is_affordable(voyage: PricedVoyage, limit: Int?, passages: [Passage]) -> Bool {
-  is_valid(voyage, passages) and if limit is some(most) { fuel_of(passages) <= most }
+  is_valid(voyage, passages) and fits(limit, fuel_of(passages))
+}
+
+// No affordable timetable has `margin` on leg `at`, with the `earlier` margins on the legs before
+// it and the `later` ones on the rest.
+spec fn is_too_much(
+  voyage: PricedVoyage,
+  limit: Int?,
+  earlier: [Margin],
+  later: [Margin],
+  at: Int,
+  margin: Int,
+) -> Bool {
+  0 <= at < voyage.legs.size and earlier.size == voyage.legs.size and every rival: List<Passage> {
+    if is_affordable(voyage, limit, rival)
+        and has_margins(voyage, later, rival)
+        and (every done in 0..at {
+          has_margin(voyage.legs[done].leg.to, earlier[done], rival[done])
+        }) {
+      not has_margin(voyage.legs[at].leg.to, margin, rival[at])
+    }
+  }
 }
 
 // A way onward has the latest time from which she can finish the voyage, and the fuel that she then
@@ -28,9 +57,29 @@ pub spec fn is_affordable(voyage: PricedVoyage, limit: Int?, passages: [Passage]
 //
 // Given the ways onward from leaving a port, these are the ways onward from being off it.
 fn ways_in(exits: [Way], to: Port, margin: Margin) -> List<Way> {
+  claim every way in result {
+    any exit in exits {
+      way.fuel == exit.fuel and can_be_away(to, -way.time, margin, -exit.time)
+    }
+  }
+
+  claim every exit in exits {
+    every landfall: Int {
+      if can_be_away(to, landfall, margin, -exit.time) { covers(result, -landfall, exit.fuel) }
+    }
+  }
+
   port_berth = Berth(to)
   var ways = List<Way>()
-  for exit in exits {
+  for at, exit in exits {
+    invariant every done in 0..at {
+      every landfall: Int {
+        if can_be_away(to, landfall, margin, -exits[done].time) {
+          covers(ways, -landfall, exits[done].fuel)
+        }
+      }
+    }
+
     due = port_berth.deadline(-exit.time) else continue
     frontier.add(edit ways, Way { ..exit, time: -min(due.planned, due.delayed - margin) })
   }
@@ -38,12 +87,40 @@ fn ways_in(exits: [Way], to: Port, margin: Margin) -> List<Way> {
   ways
 }
 
+// The same, from the start of the leg to that port.
+fn ways_from_start(exits: [Way], priced: PricedLeg, margin: Margin) -> List<Way> {
+  claim lead_on(result, priced, margin, exits) and miss_no_way(result, priced, margin, exits)
+
+  landfalls = ways_in(exits, priced.leg.to, margin)
+  prove every exit in exits {
+    every passage: Passage {
+      if has_margin(priced.leg.to, margin, passage) and passage.leaves <= -exit.time {
+        covers(landfalls, -passage.departs - passage.pace.minutes, exit.fuel)
+      }
+    }
+  } by {
+    prove can_be_away(
+      priced.leg.to,
+      max(passage.departs + passage.pace.minutes, Int.min_value()),
+      margin,
+      -exit.time,
+    )
+  }
+
+  sail(landfalls, priced)
+}
+
 // The ways onward with these margins, from the start of each leg and from the end of the voyage.
 fn ways_onward(voyage: PricedVoyage, margins: [Margin]) -> List<List<Way>> {
+  proved require margins.size == voyage.legs.size
+  claim are_onward_from(voyage, margins, result, 0)
+
   var onward = List.filled(voyage.legs.size, List<Way>())
   onward.push([Way { time: -any_time.closes, fuel: 0, previous: 0, pace: 0 }])
   for at, priced in reverse voyage.legs {
-    onward[at] = sail(ways_in(onward[at + 1], priced.leg.to, margins[at]), priced)
+    invariant are_onward_from(voyage, margins, onward, at)
+
+    onward[at] = ways_from_start(onward[at + 1], priced, margins[at])
   }
 
   onward
@@ -53,11 +130,30 @@ fn is_over(limit: Int?, fuel: Int) -> Bool { limit is some(most) and fuel > most
 
 // The most that she can have in hand at a port, and still finish the voyage within the limit.
 fn most_in_hand(landfalls: [Way], to: Port, exits: [Way], limit: Int?) -> Int {
+  proved require is_in_order(landfalls)
+  claim result >= 0 and every margin: Margin {
+    if margin > 0 {
+      (margin <= result) == can_go_on(landfalls, to, margin, exits, limit)
+    }
+  }
+
   port_berth = Berth(to)
   var most = 0
-  for exit in exits {
+  for at, exit in exits {
+    invariant every margin: Margin {
+      if 0 < margin <= most { can_go_on(landfalls, to, margin, exits, limit) }
+    }
+
+    invariant every done in 0..at {
+      every margin: Margin {
+        if can_reach(landfalls, to, margin, exits[done], limit) { margin <= most }
+      }
+    }
+
     // Fuel falls along a frontier, so the landfalls that burn too much come first.
-    too_fast = landfalls.partition_point(way => is_over(limit, way.fuel + exit.fuel))
+    spare = limit.map(fuel => fuel - exit.fuel)
+    too_fast = landfalls.partition_point(way => is_over(spare, way.fuel))
+    prove every i, way in landfalls { (i >= too_fast) == fits(limit, way.fuel + exit.fuel) }
     soonest = landfalls.get(too_fast) else continue
     due = port_berth.deadline(-exit.time) else continue
     if soonest.time <= due.planned { most = max(most, due.delayed - soonest.time) }
@@ -68,18 +164,69 @@ fn most_in_hand(landfalls: [Way], to: Port, exits: [Way], limit: Int?) -> Int {
 
 type Share = all_or_none | any_part
 
+// Each leg keeps what it had, and the next amount that it could be given is too much.
+spec fn is_raised(
+  voyage: PricedVoyage,
+  limit: Int?,
+  had: [Margin],
+  kept: [Margin],
+  share: Share,
+  count: Int,
+) -> Bool {
+  had.size == voyage.legs.size
+    and kept.size == had.size
+    and count <= kept.size
+    and every at in 0..count {
+      wanted = voyage.legs[at].leg.margin
+      had[at] <= kept[at] <= wanted
+        and if kept[at] < wanted {
+          match share {
+            :all_or_none =>
+              kept[at] == had[at] and is_too_much(voyage, limit, kept, had, at, wanted)
+            :any_part => is_too_much(voyage, limit, kept, had, at, kept[at] + 1)
+          }
+        }
+    }
+}
+
 // Each leg in turn gets as much more of its margin as it can, without taking any from the others.
 // Knowing the ways onward saves a whole search for each leg.
 fn raise_margins(voyage: PricedVoyage, limit: Int?, plan: Plan, share: Share) -> Plan {
+  proved require is_affordable(voyage, limit, plan.passages)
+  proved require has_margins(voyage, plan.margins, plan.passages)
+  proved require every at, margin in plan.margins { margin <= voyage.legs[at].leg.margin }
+  claim is_best(voyage, result.margins, result.passages)
+  claim is_affordable(voyage, limit, result.passages)
+  claim is_raised(voyage, limit, plan.margins, result.margins, share, voyage.legs.size)
+
   onward = ways_onward(voyage, plan.margins)
   var margins = copy plan.margins
   var frontiers: List<List<Way>> = [[Way { time: voyage.departs, fuel: 0, previous: 0, pace: 0 }]]
+  proof keeps_ahead(voyage, plan.margins, onward, plan.passages, 0)
   for at, priced in voyage.legs {
+    invariant frontiers.size == at + 1 and are_sound(voyage, margins, frontiers)
+    invariant are_complete(voyage, margins, frontiers) and is_in_order(frontiers[at])
+    invariant meet(frontiers[at], onward[at], limit)
+    invariant every later in at..margins.size { margins[later] == plan.margins[later] }
+    invariant is_raised(voyage, limit, plan.margins, margins, share, at)
+
     landfalls = sail(frontiers[at], priced)
+    proof goes_on(frontiers[at], landfalls, onward[at], priced, margins[at], onward[at + 1], limit)
+    spec before = margins
     wanted = priced.leg.margin
     most = Margin(min(wanted, most_in_hand(landfalls, priced.leg.to, onward[at + 1], limit)))
     if most == wanted or share is :any_part { margins[at] = most }
-    frontiers.push(call_at(landfalls, priced.leg.to, margins[at]))
+    prove can_go_on(landfalls, priced.leg.to, margins[at], onward[at + 1], limit)
+    prove are_complete(voyage, margins, frontiers)
+    prove are_sound(voyage, margins, frontiers)
+    proof stays_raised(voyage, limit, plan.margins, before, margins, share, at)
+    proof misses_no_rival(voyage, limit, margins, plan.margins, frontiers, landfalls, onward, at)
+    prove is_raised(voyage, limit, plan.margins, margins, share, at + 1)
+    departures = call_at(landfalls, priced.leg.to, margins[at])
+    proof misses_no_passage(frontiers[at], priced, margins[at], landfalls, departures)
+    prove every way in departures { is_departure(frontiers[at], priced, margins[at], way) }
+    prove meet(departures, onward[at + 1], limit)
+    frontiers.push(departures)
   }
 
   Plan { passages: cheapest_along(voyage, margins, frontiers), margins }
@@ -127,6 +274,22 @@ pub fn plan_voyage(voyage: PricedVoyage, limit: Int?) -> Plan {
     }
   }
 
+  // The whole margins are chosen first, in order, and then the others keep the most that they can.
+  claim if succeeds and is_affordable(voyage, limit, result.passages) {
+    count = voyage.legs.size
+    any whole: List<Margin> {
+      is_raised(voyage, limit, List.filled(count, Margin(0)), whole, :all_or_none, count)
+        and is_raised(voyage, limit, whole, result.margins, :any_part, count)
+    }
+  }
+
+  // So no margin is cut further than it has to be.
+  claim every rival: List<Passage> {
+    if succeeds and is_affordable(voyage, limit, rival) {
+      not has_more(voyage, result.margins, rival)
+    }
+  }
+
   // With no margins, it's the cheapest of all.
   claim every rival: List<Passage> {
     if is_valid(voyage, rival) and voyage.legs.all(priced => priced.leg.margin == 0) {
@@ -147,5 +310,10 @@ pub fn plan_voyage(voyage: PricedVoyage, limit: Int?) -> Plan {
   if not wants_any or is_over(limit, totals(bare.passages).fuel) { return bare }
 
   with_whole = raise_margins(voyage, limit, bare, :all_or_none)
-  raise_margins(voyage, limit, with_whole, :any_part)
+  plan = raise_margins(voyage, limit, with_whole, :any_part)
+  prove every rival: List<Passage> {
+    if has_margins(voyage, plan.margins, rival) { has_margins(voyage, with_whole.margins, rival) }
+  }
+
+  plan
 }
