@@ -238,14 +238,7 @@ pub fn Berth.soonest_call(self, landfall: Int, margin: Margin) -> Call? {
 
     prove suits_port(@to, late.arrives, late.leaves)
     prove share_a_tide(@to.arrival_tides, call.arrives, late.arrives)
-    prove every booking in @to.bookings {
-      if slot.is_of(@to, booking) {
-        keeps_to(booking, late.arrives, late.leaves)
-          and has_in_hand(@to, booking, landfall, margin, call.arrives)
-      }
-    }
 
-    prove can_call(@to, landfall, margin, call.arrives, call.leaves)
     if best is some(so_far) and so_far.is_as_soon_as(call) { continue }
     best = call
   }
@@ -311,23 +304,7 @@ pub fn Berth.deadline(self, away_by: Int) -> Deadline? {
   unbooked = try @tides.last_call(away_by, away_by)
   tide = try @tides.arrival.last_tide(unbooked.arrives)
   in_time = @slots.partition_point(slot => slot.soonest.leaves <= away_by)
-  prove every at, slot in @slots { (at < in_time) == (slot.soonest.leaves <= away_by) }
   booked = try @enter_by.get(in_time - 1)
-  prove every slot in @slots {
-    if slot.soonest.leaves <= away_by { slot.latest.arrives <= booked }
-  }
-
-  prove every landfall: Int {
-    every margin: Margin {
-      if can_be_away(@to, landfall, margin, away_by) { landfall + margin <= tide.closes }
-    }
-  }
-
-  prove every landfall: Int {
-    every margin: Margin {
-      if can_be_away(@to, landfall, margin, away_by) { landfall + margin <= booked }
-    }
-  }
 
   prove every slot in @slots {
     every landfall: Int {

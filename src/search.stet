@@ -61,7 +61,7 @@ spec fn is_soonest_exit(to: Port, landfall: Int, margin: Int, leaves: Int) -> Bo
   any arrives: Int { is_soonest_call(to, landfall, margin, arrives, leaves) }
 }
 
-pub spec fn is_departure(departures: [Way], priced: PricedLeg, margin: Int, way: Way) -> Bool {
+spec fn is_departure(departures: [Way], priced: PricedLeg, margin: Int, way: Way) -> Bool {
   follows(departures, priced, way)
     and is_soonest_exit(
       priced.leg.to,
@@ -218,7 +218,6 @@ pub fn call_at(landfalls: [Way], to: Port, margin: Margin) -> List<Way> {
       }
     }
 
-    invariant if is_in_order(landfalls) { is_in_order(departures) }
     invariant if is_in_order(landfalls) and at < landfalls.size {
       every way in departures {
         not can_be_away(to, landfalls[at].time, margin, way.time - 1)

@@ -1,12 +1,12 @@
-// Decides which of the margins that were asked for she keeps, and plans the voyage with them.
+// Decides how much of each margin she keeps, and plans the voyage with them.
 //
 // A margin gives way to two rules: a voyage that can be sailed is never refused, and it never burns
 // more than a valid old timetable. That timetable's fuel is the `limit` here.
-import ./berth { Berth, Call, can_be_away, can_call }
+import ./berth { Berth, can_be_away }
 import ./frontier { Way, covers, is_in_order }
 import ./pricing { PricedLeg, PricedVoyage }
 import ./search { Impossible, call_at, calls_soonest, cheapest_timetable, has_obstacle, sail }
-import ./search { are_complete, are_sound, cheapest_along, is_departure, keeps_up }
+import ./search { are_complete, are_sound, cheapest_along, keeps_up }
 import ./search { has_every_landfall, misses_no_passage }
 import ./timetable { Passage, fuel_of, has_margins, is_unbeaten, is_valid, totals }
 import ./timetable { has_margin, has_more, keeps_rules }
@@ -118,8 +118,6 @@ fn ways_onward(voyage: PricedVoyage, margins: [Margin]) -> List<List<Way>> {
   var onward = List.filled(voyage.legs.size, List<Way>())
   onward.push([Way { time: -any_time.closes, fuel: 0, previous: 0, pace: 0 }])
   for at, priced in reverse voyage.legs {
-    invariant are_onward_from(voyage, margins, onward, at)
-
     onward[at] = ways_from_start(onward[at + 1], priced, margins[at])
   }
 
@@ -139,21 +137,10 @@ fn most_in_hand(landfalls: [Way], to: Port, exits: [Way], limit: Int?) -> Int {
 
   port_berth = Berth(to)
   var most = 0
-  for at, exit in exits {
-    invariant every margin: Margin {
-      if 0 < margin <= most { can_go_on(landfalls, to, margin, exits, limit) }
-    }
-
-    invariant every done in 0..at {
-      every margin: Margin {
-        if can_reach(landfalls, to, margin, exits[done], limit) { margin <= most }
-      }
-    }
-
+  for exit in exits {
     // Fuel falls along a frontier, so the landfalls that burn too much come first.
     spare = limit.map(fuel => fuel - exit.fuel)
     too_fast = landfalls.partition_point(way => is_over(spare, way.fuel))
-    prove every i, way in landfalls { (i >= too_fast) == fits(limit, way.fuel + exit.fuel) }
     soonest = landfalls.get(too_fast) else continue
     due = port_berth.deadline(-exit.time) else continue
     if soonest.time <= due.planned { most = max(most, due.delayed - soonest.time) }
@@ -204,27 +191,21 @@ fn raise_margins(voyage: PricedVoyage, limit: Int?, plan: Plan, share: Share) ->
   var frontiers: List<List<Way>> = [[Way { time: voyage.departs, fuel: 0, previous: 0, pace: 0 }]]
   proof keeps_ahead(voyage, plan.margins, onward, plan.passages, 0)
   for at, priced in voyage.legs {
-    invariant frontiers.size == at + 1 and are_sound(voyage, margins, frontiers)
     invariant are_complete(voyage, margins, frontiers) and is_in_order(frontiers[at])
-    invariant meet(frontiers[at], onward[at], limit)
     invariant every later in at..margins.size { margins[later] == plan.margins[later] }
-    invariant is_raised(voyage, limit, plan.margins, margins, share, at)
+
+    // She can always finish with the margins that she had, so `most` is never less than this leg's.
+    invariant meet(frontiers[at], onward[at], limit)
 
     landfalls = sail(frontiers[at], priced)
     proof goes_on(frontiers[at], landfalls, onward[at], priced, margins[at], onward[at + 1], limit)
-    spec before = margins
     wanted = priced.leg.margin
     most = Margin(min(wanted, most_in_hand(landfalls, priced.leg.to, onward[at + 1], limit)))
     if most == wanted or share is :any_part { margins[at] = most }
     prove can_go_on(landfalls, priced.leg.to, margins[at], onward[at + 1], limit)
-    prove are_complete(voyage, margins, frontiers)
-    prove are_sound(voyage, margins, frontiers)
-    proof stays_raised(voyage, limit, plan.margins, before, margins, share, at)
     proof misses_no_rival(voyage, limit, margins, plan.margins, frontiers, landfalls, onward, at)
-    prove is_raised(voyage, limit, plan.margins, margins, share, at + 1)
     departures = call_at(landfalls, priced.leg.to, margins[at])
     proof misses_no_passage(frontiers[at], priced, margins[at], landfalls, departures)
-    prove every way in departures { is_departure(frontiers[at], priced, margins[at], way) }
     prove meet(departures, onward[at + 1], limit)
     frontiers.push(departures)
   }

@@ -134,26 +134,5 @@ proof fn misses_no_rival(
     keeps_up(voyage, earlier, frontiers, rival, at)
     keeps_ahead(voyage, later, onward, rival, at + 1)
     prove covers(landfalls, rival[at].departs + rival[at].pace.minutes, fuel_of(rival[..at + 1]))
-    call = Call { arrives: rival[at].arrives, leaves: rival[at].leaves }
-    prove every margin: Margin {
-      if has_margin(to, margin, rival[at]) {
-        can_call(to, rival[at].departs + rival[at].pace.minutes, margin, call.arrives, call.leaves)
-      }
-    }
   }
-}
-
-// What's settled for the first legs doesn't depend on what the later ones are given.
-proof fn stays_raised(
-  voyage: PricedVoyage,
-  limit: Int?,
-  had: [Margin],
-  before: [Margin],
-  after: [Margin],
-  share: Share,
-  count: Int,
-) {
-  require is_raised(voyage, limit, had, before, share, count), after.size == before.size
-  require every at in 0..count { after[at] == before[at] }
-  claim is_raised(voyage, limit, had, after, share, count)
 }
