@@ -58,12 +58,20 @@ A leg may ask for a margin. She has it in hand if, had the sailing taken that mu
 still have made her call under the same booking, and entered on the same tide. She may wait outside
 for a later tide to have it. It's only held in reserve, and is added to no time that's shown.
 
-A margin never costs her the voyage, or takes her over the fuel of a valid old timetable.
-Where it would, that leg is planned with no margin, the exit code is still 0, and standard error says:
+A margin never costs her the voyage, or takes her over the fuel of a valid old timetable. Taking the
+legs in order, each keeps its whole margin if it can. Then each of the others, in order, keeps the most
+whole minutes that it can. The report ends with a line for each cut, which also goes to standard error,
+even with `--calls`. The exit code is still 0.
 
 ```text
-steady-speeds: leg 1, to Palma, is planned without its 600-minute margin: keeping it would miss a call or burn more than a valid old timetable
+The margin on leg 3, to Genoa, is cut from 2:00 to 0:36.
 ```
+
+**Take care:**
+- Margins may use up the whole saving. If the old timetable isn't valid, nothing limits their fuel, and
+  they may have her sail flat out.
+- She may wait days for any listed booking that saves fuel, so list only those that you'd accept.
+- A refusal can be as slow as a plan.
 
 ## The voyage file
 It's JSON, as in [examples/iberia.json](examples/iberia.json). There are times to leave in
@@ -92,7 +100,8 @@ A cruise of 100 legs with windows a day wide takes under a second. Wider windows
 but the last open for the whole voyage, 100 legs took 21 seconds and 380 MB. The cost then grows with
 at least the square of the legs, and with the range of speeds. Eight legs of about 20,000 miles, for
 a ship that can do 0.1 to 100 knots, took 8 seconds. Margins cost nothing more if they can all be kept.
-If one has to give way, the voyage is searched about four times, and those 100 legs took up to a minute.
+If any is cut, the voyage is searched about six times, however many are. With windows a day wide that
+still takes about a second, but the wide-open 100 legs took about a minute and 720 MB.
 
 ## What's proved
 The proofs begin after the file has been turned into a voyage, and end before the plan or the refusal
@@ -114,12 +123,15 @@ rules below. Margins have no part in that.
 - Sailing, waiting and port minutes add up exactly to the voyage, and each total is that of the legs.
 
 **Margins**
-- Each leg keeps the whole margin that was asked for, or none.
+- No leg keeps more than the margin that was asked for.
 - Had a leg's sailing taken longer by its kept margin, she could still have made that call under the
   same booking, entering on the same listed tide. She might have to leave on a later tide, and any
   delay might lose her the calls after it.
 - If a valid timetable has all the margins, they're all kept, unless that would take more fuel than a
   valid old timetable burns.
+- No margin is cut further than it has to be. Any valid timetable with another minute of it, and all
+  the other kept margins, burns more than a valid old one.
+- The margins are chosen in the order given above: first the whole ones, and then the most of the rest.
 
 **Fuel**
 - No valid timetable with the kept margins burns less. Of those that burn the same, none ends sooner.
@@ -150,7 +162,7 @@ rules below. Margins have no part in that.
 **The command**
 - It plans the voyage that it read, and hands that plan to the code that lays out the report, or with
   `--calls` the list of calls.
-- It exits with 0 if that or the help was written, even if a margin was given up. It exits with 3 if
+- It exits with 0 if that or the help was written, even if a margin was cut. It exits with 3 if
   writing failed, and with 1 if the voyage was refused. Nothing else gives 0 or 1.
 
 **Checked on every run:** the estimator has to give one figure for each speed, none of them negative.
@@ -160,13 +172,13 @@ rules below. Margins have no part in that.
   the cube law, and the scheduler's speeds and times with a plain version of the rule in NOTES.md, on
   drawn legs and voyages. The windows that the scheduler is given are proved to hold the right
   minutes, but which one it aims for is only tested.
-- Which margins are kept when they can't all be: the proofs would then allow giving up every one.
-- That each leg which loses its margin gets a warning.
-- Reading the file, including which offsets a booking has and that the last port needs no tide to
-  leave, and printing the report and the list of calls. Scripts work out every printed figure from the
-  file, for six large voyages and 1,000 drawn ones. Each drawn one is tried with and without limits on
-  leaving and margins, and for those the scripts also find the margins to keep, the least fuel and the
-  soonest end by themselves.
+- That every cut is named, in the report and on standard error, and that the list of calls says when
+  the last stay ends off the tide.
+- Reading the file, including which mistakes are refused, which offsets a booking has and that the last
+  port needs no tide to leave, and printing the report and the list of calls. Scripts work out every
+  time and fuel figure from the file, for seven large voyages and 1,000 drawn ones. Each drawn one is
+  tried with and without limits on leaving and margins, and for those the scripts also find the margins
+  to keep, the least fuel and the soonest end by themselves.
 - That a refusal names the first leg that can't be sailed, and that its time and reason are those for
   the soonest that she could get there. That includes saying that a stay would run past the year 9999.
 - That the order of the bookings and tides changes nothing in the report.
@@ -180,7 +192,8 @@ That the program doesn't crash or run out of memory isn't proved either.
 - src/voyage.stet describes a voyage, and src/timetable.stet says what makes a timetable valid.
 - src/pricing.stet, src/frontier.stet and src/search.stet find the cheapest one. src/berth.stet
   chooses each call's booking and times, and src/call_list.stet lists them for the agents.
-- src/weather.stet decides which margins she keeps, and has the search plan with those.
+- src/weather.stet decides how much of each margin she keeps, and plans with that. Its lemmas are in
+  src/proofs/weather.stet.
 - src/comparison.stet sets it beside the old one, and states the rules above. src/orders.stet says
   for it what "can be sailed" means.
 - test/report_check.py checks the built program's output, using none of the program's code.
