@@ -114,7 +114,7 @@ def best(voyage, paces, margins):
 
 
 def affordable_margins(voyage, paces):
-    """The margins that she keeps without breaking rule 4 or 6 in NOTES.md."""
+    """The margins that she keeps, if none may cost her the voyage or burn more than a valid old timetable."""
     old_speeds, old_fault = old_timetable(voyage)
     old_fuel = sum(fuel(voyage, leg, knots) for leg, knots in zip(voyage.legs, old_speeds))
 
