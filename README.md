@@ -9,7 +9,7 @@ with both fuel totals.
 Building needs a C compiler. Keep the folder main.foreign beside the program.
 
     stet build
-    tmp/main examples/iberia.json
+    tmp/main examples/cruise.json
 
 ```text
 From Southampton. Times are UTC, durations are hours:minutes, and fuel is in tonnes.
@@ -44,7 +44,7 @@ With `--calls`, it prints the same plan as a list of calls for the port agents, 
 and with the same exit codes. Booking is its place in `windows`, from 1, and the times are at the
 offsets in which that booking was written.
 
-    tmp/main --calls examples/funchal.json
+    tmp/main --calls examples/clock_change.json
 
 ```text
 Port    Booking  Arrives                  Leaves                   In port
@@ -74,9 +74,9 @@ The margin on leg 3, to Genoa, is cut from 2:00 to 0:36.
 - A refusal can be as slow as a plan.
 
 ## The voyage file
-It's JSON, as in [examples/iberia.json](examples/iberia.json). There are times to leave in
-[examples/barcelona.json](examples/barcelona.json), and margins in
-[examples/genoa.json](examples/genoa.json). An unknown field is refused.
+It's JSON, as in [examples/cruise.json](examples/cruise.json). There are times to leave in
+[examples/times_to_leave.json](examples/times_to_leave.json), and margins in
+[examples/margins.json](examples/margins.json). An unknown field is refused.
 
 | Field | What it holds |
 |-|-|

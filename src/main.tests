@@ -1,28 +1,32 @@
 // These tests run the real main on a simulated machine, with the real C module.
 import server/scenarios { CommandResult, run_command, start_command }
 
+// NAME.json is a voyage, NAME.txt is its report, and NAME.calls.txt is its list of calls.
 const examples = embed "../examples/"
+const cases = embed "../test/cases/"
 
-fn example(name: Str) -> Text {
-  (_, bytes) = examples.first_where(file => file.0 == name) else panic("no such example")
+fn fixture(name: Str) -> Text {
+  (_, bytes) = examples.first_where(file => file.0 == name)
+    else cases.first_where(file => file.0 == name)
+    else panic("no such file")
   bytes.utf8_lossy()
 }
 
 fn with_tool(scene: fn()) {
-  scenarios.run(main, autostart: false, files: [("iberia.json", example("iberia.json"))], scene)
+  scenarios.run(main, autostart: false, files: [("cruise.json", fixture("cruise.json"))], scene)
 }
 
 // Runs the example with one piece of its text changed.
 fn run_changed(from: Str, to: Str) -> CommandResult {
-  run_command("", input: example("iberia.json").replace(from, to))
+  run_command("", input: fixture("cruise.json").replace(from, to))
 }
 
 test "the example is planned from a file or from standard input" with scenarios {
   with_tool(() => {
-    expected = CommandResult { stdout: example("iberia.txt") }
-    expect run_command("iberia.json") == expected
-    expect run_command("", input: example("iberia.json")) == expected
-    expect run_command("-", input: example("iberia.json")) == expected
+    expected = CommandResult { stdout: fixture("cruise.txt") }
+    expect run_command("cruise.json") == expected
+    expect run_command("", input: fixture("cruise.json")) == expected
+    expect run_command("-", input: fixture("cruise.json")) == expected
   })
 }
 
@@ -46,56 +50,34 @@ test "a voyage that can't be sailed exits with 1, and says why" with scenarios {
   })
 }
 
-test "voyages with bookings are planned within them" with scenarios {
-  name = each("barcelona", "naples", "valencia", "lisbon")
-  with_tool(() => {
-    expect run_command("", input: example("{name}.json"))
-      == CommandResult { stdout: example("{name}.txt") }
-  })
-}
+test "each voyage gets the report or the list of calls that's saved for it" with scenarios {
+  saved = each(
+    "times_to_leave.txt",
+    "old_outstays_booking.txt",
+    "overlapping_bookings.txt",
+    "leave_by_meets_tide.txt",
+    "margins.txt",
+    "margin_before_tide_closes.txt",
+    "margin_spent_waiting.txt",
+    "margin_on_same_tide.txt",
+    "margin_on_later_tide.txt",
+    "booking_too_short.calls.txt",
+    "clock_change.calls.txt",
+    "ends_off_tide.calls.txt",
+    "ends_on_tide.calls.txt",
+    "margin_before_leave_by.calls.txt",
+    "margin_under_later_booking.calls.txt",
+  )
 
-test "--calls prints the list of calls in place of the report" with scenarios {
-  name = each("venice", "funchal")
   with_tool(() => {
-    expect run_command("--calls", input: example("{name}.json"))
-      == CommandResult { stdout: example("{name}.calls.txt") }
-  })
-}
-
-test "the list of calls says so if the last stay ends off the tide, and only then" with scenarios {
-  name = each("guadalquivir", "high_water")
-  with_tool(() => {
-    expect run_command("--calls", input: example("{name}.json"))
-      == CommandResult { stdout: example("{name}.calls.txt") }
-  })
-}
-
-test "voyages with margins are planned with them in hand" with scenarios {
-  name = each("genoa", "seville", "ajaccio")
-  with_tool(() => {
-    expect run_command("", input: example("{name}.json"))
-      == CommandResult { stdout: example("{name}.txt") }
-  })
-}
-
-test "she hurries, or waits for a later tide, to have her margin on one tide" with scenarios {
-  name = each("same_tide", "later_tide")
-  with_tool(() => {
-    expect run_command("", input: example("{name}.json"))
-      == CommandResult { stdout: example("{name}.txt") }
+    options = if saved.ends_with(".calls.txt") { "--calls" } else { "" }
+    expect run_command(options, input: fixture("{saved.cut('.').0}.json"))
+      == CommandResult { stdout: fixture(saved) }
   })
 }
 
 fn with_margin(name: Str, was: Int, margin: Str) -> Text {
-  example("{name}.json").replace("\"margin_minutes\": {was}", "\"margin_minutes\": {margin}")
-}
-
-test "the list of calls names a booking that leaves her the margin" with scenarios {
-  name = each("messina", "split")
-  with_tool(() => {
-    expect run_command("--calls", input: example("{name}.json"))
-      == CommandResult { stdout: example("{name}.calls.txt") }
-  })
+  fixture("{name}.json").replace("\"margin_minutes\": {was}", "\"margin_minutes\": {margin}")
 }
 
 test "with a smaller margin the earlier booking will do" with scenarios {
@@ -105,12 +87,13 @@ test "with a smaller margin the earlier booking will do" with scenarios {
       Split        1  2027-06-09 07:45 +02:00  2027-06-09 15:45 +02:00     8:00
 
       """
-    expect run_command("--calls", input: with_margin("split", 30, "15")) == CommandResult { stdout }
+    expect run_command("--calls", input: with_margin("margin_under_later_booking", 30, "15"))
+      == CommandResult { stdout }
   })
 }
 
 fn genoa_with(margins: [Int; 3]) -> Text {
-  example("genoa.json")
+  fixture("margins.json")
     .replace(": 30\n", ": {margins[0]}\n")
     .replace(": 45\n", ": {margins[1]}\n")
     .replace(": 20\n", ": {margins[2]}\n")
@@ -124,17 +107,17 @@ test "she keeps as much of a margin as she can, and each cut is named" with scen
   with_tool(() => {
     expect run_command("", input: genoa_with([90, 90, 90])).stderr == ""
     expect run_command("", input: genoa_with([120, 120, 120])) == CommandResult {
-      stdout: example("genoa.one_cut.txt"),
+      stdout: fixture("margins.one_cut.txt"),
       stderr: cut("3, to Genoa", "2:00", "0:36"),
     }
 
     expect run_command("", input: genoa_with([600, 600, 20])) == CommandResult {
-      stdout: example("genoa.two_cuts.txt"),
+      stdout: fixture("margins.two_cuts.txt"),
       stderr: cut("1, to Palma", "10:00", "5:26") + cut("2, to Marseille", "10:00", "0:05"),
     }
 
-    expect run_command("--calls", input: example("palma.json")) == CommandResult {
-      stdout: example("palma.calls.txt"),
+    expect run_command("--calls", input: fixture("margin_cut_by_a_minute.json")) == CommandResult {
+      stdout: fixture("margin_cut_by_a_minute.calls.txt"),
       stderr: cut("1, to Palma", "1:07", "1:06"),
     }
   })
@@ -144,8 +127,8 @@ test "she keeps as much of a margin as she can, and each cut is named" with scen
 test "a cut margin gets the calls that asking for that much would" with scenarios {
   (margin, shown) = each(("300", "5:00"), ("1440", "24:00"))
   with_tool(() => {
-    stdout = run_command("--calls", input: with_margin("messina", 60, "121")).stdout
-    expect run_command("--calls", input: with_margin("messina", 60, margin))
+    stdout = run_command("--calls", input: with_margin("margin_before_leave_by", 60, "121")).stdout
+    expect run_command("--calls", input: with_margin("margin_before_leave_by", 60, margin))
       == CommandResult { stdout, stderr: cut("1, to Messina", shown, "2:01") }
   })
 }
@@ -153,14 +136,15 @@ test "a cut margin gets the calls that asking for that much would" with scenario
 test "a margin outside 0 to 1440 exits with 2" with scenarios {
   with_tool(() => {
     stderr = "steady-speeds: \"legs[0].margin_minutes\": must be 0 to 1440\n"
-    expect run_command("", input: with_margin("messina", 60, each("-5", "1441")))
+    expect run_command("", input: with_margin("margin_before_leave_by", 60, each("-5", "1441")))
       == CommandResult { exit_code: 2, stderr }
   })
 }
 
 test "a booking that ends a minute before the tide comes is refused with 1" with scenarios {
   with_tool(() => {
-    input = example("lisbon.json").replace(`by": "2027-05-06T18:20`, `by": "2027-05-06T18:19`)
+    input = fixture("leave_by_meets_tide.json")
+      .replace(`by": "2027-05-06T18:20`, `by": "2027-05-06T18:19`)
     expect run_command(each("", "--calls"), input: input)
       == refusal("1, to Seville", "no booking that she can reach lets her leave")
   })
@@ -168,7 +152,7 @@ test "a booking that ends a minute before the tide comes is refused with 1" with
 
 test "a leave_by before leave_from exits with 2" with scenarios {
   with_tool(() => {
-    input = example("barcelona.json").replace("06T20:00", "06T17:59")
+    input = fixture("times_to_leave.json").replace("06T20:00", "06T17:59")
     stderr = "steady-speeds: \"legs[0].windows[0]\": leave_by is before leave_from\n"
     expect run_command(each("", "--calls"), input: input) == CommandResult { exit_code: 2, stderr }
   })
@@ -176,7 +160,7 @@ test "a leave_by before leave_from exits with 2" with scenarios {
 
 test "a leave_from on the day before its booking opens exits with 2" with scenarios {
   with_tool(() => {
-    input = example("genoa.json").replace("06T18:00", "05T18:00")
+    input = fixture("margins.json").replace("06T18:00", "05T18:00")
     stderr = "steady-speeds: \"legs[0].windows[0]\": leave_from is before it opens\n"
     expect run_command(each("", "--calls"), input: input) == CommandResult { exit_code: 2, stderr }
   })
@@ -202,7 +186,7 @@ test "a missing or mistaken file exits with 2" with scenarios {
 
 test "a mistaken command line exits with 2, and a request for help with 0" with scenarios {
   with_tool(() => {
-    mistake = run_command(each("--fast iberia.json", "iberia.json iberia.json"))
+    mistake = run_command(each("--fast cruise.json", "cruise.json cruise.json"))
     expect mistake.exit_code == 2 and mistake.stdout == ""
     help = run_command("--help")
     expect help.exit_code == 0
@@ -212,7 +196,7 @@ test "a mistaken command line exits with 2, and a request for help with 0" with 
 
 test "lost output exits with 3" with scenarios {
   with_tool(() => {
-    process = start_command(each("iberia.json", "--calls iberia.json"))
+    process = start_command(each("cruise.json", "--calls cruise.json"))
     process.close_output()
     expect process.wait_for_exit(1m) == 3
   })

@@ -3,11 +3,11 @@
 set -eu
 examples=$(dirname "$0")/../examples
 
-"$PROGRAM" "$examples/iberia.json" > out
-diff "$examples/iberia.txt" out
+"$PROGRAM" "$examples/cruise.json" > out
+diff "$(dirname "$0")/cases/cruise.txt" out
 
 code=0
-sed 's/"miles": 245/"miles": 900/' "$examples/iberia.json" | "$PROGRAM" > out 2> err || code=$?
+sed 's/"miles": 245/"miles": 900/' "$examples/cruise.json" | "$PROGRAM" > out 2> err || code=$?
 test "$code" = 1
 test ! -s out
 grep -q "leg 2, to Lisbon, can't be sailed" err

@@ -1,7 +1,7 @@
 #!/bin/sh
 # Whatever the built program, $PROGRAM, is asked to print, it exits with 3 if the disk is full.
 set -eu
-voyage=$(dirname "$0")/../examples/iberia.json
+voyage=$(dirname "$0")/../examples/cruise.json
 
 for argument in - --calls --help -h; do
   code=0
