@@ -1,4 +1,5 @@
 // These tests run the real main on a simulated machine, with the real C module.
+import json
 import server/scenarios { CommandResult, run_command, start_command }
 
 // NAME.json is a voyage, NAME.txt is its report, and NAME.calls.txt is its list of calls.
@@ -16,9 +17,16 @@ fn with_tool(scene: fn()) {
   scenarios.run(main, autostart: false, files: [("cruise.json", fixture("cruise.json"))], scene)
 }
 
-// Runs the example with one piece of its text changed.
-fn run_changed(from: Str, to: Str) -> CommandResult {
-  run_command("", input: fixture("cruise.json").replace(from, to))
+// Runs a voyage with some of its fields changed. Each change is a field's path and its new JSON.
+fn run_changed(name: Str, changes: [(Str, Str)], options: Str = "") -> CommandResult {
+  var voyage = json.parse(fixture("{name}.json")).tree()
+  for (field, value) in changes {
+    path = field.replace("[", ".").replace("]", "")
+    new_value = json.parse(value).tree()
+    _ = voyage.edit_at(path.split('.').list(), was => was = new_value) else panic("no such field")
+  }
+
+  run_command(options, input: voyage.json())
 }
 
 test "the example is planned from a file or from standard input" with scenarios {
@@ -36,14 +44,14 @@ fn refusal(leg: Str, reason: Str) -> CommandResult {
 
 test "a voyage that can't be sailed exits with 1, and says why" with scenarios {
   with_tool(() => {
-    expect run_changed("245", "900") == refusal(
+    expect run_changed("cruise", [("legs[1].miles", "900")]) == refusal(
       "2, to Lisbon",
       "the ship can't get there before 2027-05-05 04:34 UTC, when no allowed window is left",
     )
 
-    expect run_changed("05T22:00", "05T17:00")
+    expect run_changed("cruise", [("legs[2].windows[0].closes", `"2027-05-05T17:00:00+02:00"`)])
       == refusal("3, to Seville", "none of its windows is on a tide")
-    expect run_changed("1200", "1800") == refusal(
+    expect run_changed("cruise", [("legs[2].min_stay_minutes", "1800")]) == refusal(
       "3, to Seville",
       "the stay can't end before 2027-05-06 21:30 UTC, when no tide is left",
     )
@@ -76,10 +84,6 @@ test "each voyage gets the report or the list of calls that's saved for it" with
   })
 }
 
-fn with_margin(name: Str, was: Int, margin: Str) -> Text {
-  fixture("{name}.json").replace("\"margin_minutes\": {was}", "\"margin_minutes\": {margin}")
-}
-
 test "with a smaller margin the earlier booking will do" with scenarios {
   with_tool(() => {
     stdout = """
@@ -87,16 +91,17 @@ test "with a smaller margin the earlier booking will do" with scenarios {
       Split        1  2027-06-09 07:45 +02:00  2027-06-09 15:45 +02:00     8:00
 
       """
-    expect run_command("--calls", input: with_margin("margin_under_later_booking", 30, "15"))
+    expect run_changed("margin_under_later_booking", [("legs[0].margin_minutes", "15")], "--calls")
       == CommandResult { stdout }
   })
 }
 
-fn genoa_with(margins: [Int; 3]) -> Text {
-  fixture("margins.json")
-    .replace(": 30\n", ": {margins[0]}\n")
-    .replace(": 45\n", ": {margins[1]}\n")
-    .replace(": 20\n", ": {margins[2]}\n")
+fn run_with_margins(first: Str, second: Str, third: Str) -> CommandResult {
+  run_changed("margins", [
+    ("legs[0].margin_minutes", first),
+    ("legs[1].margin_minutes", second),
+    ("legs[2].margin_minutes", third),
+  ])
 }
 
 fn cut(leg: Str, from: Str, to: Str) -> Text {
@@ -105,13 +110,13 @@ fn cut(leg: Str, from: Str, to: Str) -> Text {
 
 test "she keeps as much of a margin as she can, and each cut is named" with scenarios {
   with_tool(() => {
-    expect run_command("", input: genoa_with([90, 90, 90])).stderr == ""
-    expect run_command("", input: genoa_with([120, 120, 120])) == CommandResult {
+    expect run_with_margins("90", "90", "90").stderr == ""
+    expect run_with_margins("120", "120", "120") == CommandResult {
       stdout: fixture("margins.one_cut.txt"),
       stderr: cut("3, to Genoa", "2:00", "0:36"),
     }
 
-    expect run_command("", input: genoa_with([600, 600, 20])) == CommandResult {
+    expect run_with_margins("600", "600", "20") == CommandResult {
       stdout: fixture("margins.two_cuts.txt"),
       stderr: cut("1, to Palma", "10:00", "5:26") + cut("2, to Marseille", "10:00", "0:05"),
     }
@@ -127,8 +132,9 @@ test "she keeps as much of a margin as she can, and each cut is named" with scen
 test "a cut margin gets the calls that asking for that much would" with scenarios {
   (margin, shown) = each(("300", "5:00"), ("1440", "24:00"))
   with_tool(() => {
-    stdout = run_command("--calls", input: with_margin("margin_before_leave_by", 60, "121")).stdout
-    expect run_command("--calls", input: with_margin("margin_before_leave_by", 60, margin))
+    stdout =
+      run_changed("margin_before_leave_by", [("legs[0].margin_minutes", "121")], "--calls").stdout
+    expect run_changed("margin_before_leave_by", [("legs[0].margin_minutes", margin)], "--calls")
       == CommandResult { stdout, stderr: cut("1, to Messina", shown, "2:01") }
   })
 }
@@ -136,42 +142,42 @@ test "a cut margin gets the calls that asking for that much would" with scenario
 test "a margin outside 0 to 1440 exits with 2" with scenarios {
   with_tool(() => {
     stderr = "steady-speeds: \"legs[0].margin_minutes\": must be 0 to 1440\n"
-    expect run_command("", input: with_margin("margin_before_leave_by", 60, each("-5", "1441")))
+    expect run_changed("margin_before_leave_by", [("legs[0].margin_minutes", each("-5", "1441"))])
       == CommandResult { exit_code: 2, stderr }
   })
 }
 
 test "a booking that ends a minute before the tide comes is refused with 1" with scenarios {
   with_tool(() => {
-    input = fixture("leave_by_meets_tide.json")
-      .replace(`by": "2027-05-06T18:20`, `by": "2027-05-06T18:19`)
-    expect run_command(each("", "--calls"), input: input)
+    change = ("legs[0].windows[0].leave_by", `"2027-05-06T18:19:00+02:00"`)
+    expect run_changed("leave_by_meets_tide", [change], each("", "--calls"))
       == refusal("1, to Seville", "no booking that she can reach lets her leave")
   })
 }
 
 test "a leave_by before leave_from exits with 2" with scenarios {
   with_tool(() => {
-    input = fixture("times_to_leave.json").replace("06T20:00", "06T17:59")
+    change = ("legs[0].windows[0].leave_by", `"2027-06-06T17:59:00+02:00"`)
     stderr = "steady-speeds: \"legs[0].windows[0]\": leave_by is before leave_from\n"
-    expect run_command(each("", "--calls"), input: input) == CommandResult { exit_code: 2, stderr }
+    expect run_changed("times_to_leave", [change], each("", "--calls"))
+      == CommandResult { exit_code: 2, stderr }
   })
 }
 
 test "a leave_from on the day before its booking opens exits with 2" with scenarios {
   with_tool(() => {
-    input = fixture("margins.json").replace("06T18:00", "05T18:00")
+    change = ("legs[0].windows[0].leave_from", `"2027-06-05T18:00:00+02:00"`)
     stderr = "steady-speeds: \"legs[0].windows[0]\": leave_from is before it opens\n"
-    expect run_command(each("", "--calls"), input: input) == CommandResult { exit_code: 2, stderr }
+    expect run_changed("margins", [change], each("", "--calls"))
+      == CommandResult { exit_code: 2, stderr }
   })
 }
 
 test "a stay that runs past the year 9999 isn't blamed on the tide" with scenarios {
+  (at, leg) = each((0, "1, to Vigo"), (2, "3, to Seville"), (3, "4, to Funchal"))
   with_tool(() => {
-    reason = "the stay would run past the year 9999"
-    expect run_changed("480", "5000000000") == refusal("1, to Vigo", reason)
-    expect run_changed("1200", "5000000000") == refusal("3, to Seville", reason)
-    expect run_changed(": 0", ": 5000000000") == refusal("4, to Funchal", reason)
+    expect run_changed("cruise", [("legs[{at}].min_stay_minutes", "5000000000")])
+      == refusal(leg, "the stay would run past the year 9999")
   })
 }
 
@@ -180,7 +186,8 @@ test "a missing or mistaken file exits with 2" with scenarios {
     expect run_command("x")
       == CommandResult { exit_code: 2, stderr: "steady-speeds: \"x\": no such file or folder\n" }
     stderr = "steady-speeds: \"legs[1].miles\": must be 0.1 to 25000\n"
-    expect run_changed("245", "-245") == CommandResult { exit_code: 2, stderr }
+    expect run_changed("cruise", [("legs[1].miles", "-245")])
+      == CommandResult { exit_code: 2, stderr }
   })
 }
 

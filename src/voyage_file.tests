@@ -52,6 +52,8 @@ test "times reach both ends of the calendar" {
   expect parse(sample.replace(departs, "9999-12-31T23:59:00Z")).departs == any_time.closes
 }
 
+const first_stay = `"min_stay_minutes": 30`
+
 fn refusal(right: Str, wrong: Str) -> Text {
   _ = parse(sample.replace(right, wrong)) catch e { return "{e}" }
   "accepted"
@@ -69,7 +71,8 @@ test "a mistake is refused, with its place" {
     == `"legs[0].windows[0].closes": must be a whole minute`
   expect refusal("T12:00:00Z", "T12:00:00")
     == `"legs[0].windows[0].closes": must be a date and time, such as 2026-01-02T03:04:05Z`
-  expect refusal(": 30", ": -1") == `"legs[0].min_stay_minutes": must be 0 to 5259491999`
+  expect refusal(first_stay, `"min_stay_minutes": -1`)
+    == `"legs[0].min_stay_minutes": must be 0 to 5259491999`
   expect refusal(`"tides"`, `"tide"`)
     == `"legs[0]": line 11: tide isn't allowed here. Did you mean tides?`
   expect refusal(`"Bar"`, `" "`) == `"legs[0].to": can't be blank`
@@ -77,13 +80,13 @@ test "a mistake is refused, with its place" {
 
 test "a margin is a whole number from 0 to 1440, and 0 if it's left out" {
   margin = each(0, 45, 1440)
-  read = parse(sample.replace(": 30", ": 30, \"margin_minutes\": {margin}"))
+  read = parse(sample.replace(first_stay, "{first_stay}, \"margin_minutes\": {margin}"))
   expect read.legs[0].margin == margin and read.legs[1].margin == 0
 }
 
 test "any other margin is refused by name" {
   wrong = each("-1", "1441", "30.5", "1e-1", "1e400", "99999999999999999999", `"30"`, "true")
-  expect refusal(": 30", ": 30, \"margin_minutes\": {wrong}")
+  expect refusal(first_stay, "{first_stay}, \"margin_minutes\": {wrong}")
     .starts_with(`"legs[0].margin_minutes": `)
 }
 
