@@ -58,9 +58,32 @@ test "a voyage that can't be sailed exits with 1, and says why" with scenarios {
   })
 }
 
+test "a window or a tide that's missed by one minute is refused with that minute" with scenarios {
+  with_tool(() => {
+    expect run_changed("old_misses_window", [
+      ("legs[0].windows[0].opens", `"2027-06-06T07:00:00+02:00"`),
+      ("legs[0].windows[0].closes", `"2027-06-06T09:00:00+02:00"`),
+      ("legs[1].windows[0].opens", `"2027-06-07T02:00:00+02:00"`),
+      ("legs[1].windows[0].closes", `"2027-06-07T04:10:00+02:00"`),
+    ])
+      == refusal(
+        "2, to Marseille",
+        "the ship can't get there before 2027-06-07 02:11 UTC, when no allowed window is left",
+      )
+
+    expect run_changed("old_has_no_tide", [("legs[0].min_stay_minutes", "811")]) == refusal(
+      "1, to Huelva",
+      "the stay can't end before 2027-06-06 17:31 UTC, when no tide is left",
+    )
+  })
+}
+
 test "each voyage gets the report or the list of calls that's saved for it" with scenarios {
   saved = each(
     "times_to_leave.txt",
+    "all_slow_zone.txt",
+    "old_misses_window.txt",
+    "old_has_no_tide.txt",
     "old_outstays_booking.txt",
     "overlapping_bookings.txt",
     "leave_by_meets_tide.txt",
@@ -70,6 +93,7 @@ test "each voyage gets the report or the list of calls that's saved for it" with
     "margin_on_same_tide.txt",
     "margin_on_later_tide.txt",
     "booking_too_short.calls.txt",
+    "cheaper_later_booking.calls.txt",
     "clock_change.calls.txt",
     "ends_off_tide.calls.txt",
     "ends_on_tide.calls.txt",
@@ -128,6 +152,15 @@ test "she keeps as much of a margin as she can, and each cut is named" with scen
   })
 }
 
+test "a margin is cut at a valid old timetable's fuel, or else when she's flat out" with scenarios {
+  (name, from, to) =
+    each(("margin_cut_to_nothing", "0:30", "0:00"), ("margin_flat_out", "8:00", "7:00"))
+  with_tool(() => {
+    expect run_command("", input: fixture("{name}.json"))
+      == CommandResult { stdout: fixture("{name}.txt"), stderr: cut("1, to Palma", from, to) }
+  })
+}
+
 // Flat out she'd have 480 minutes in hand, and at the old module's speed 121.
 test "a cut margin gets the calls that asking for that much would" with scenarios {
   (margin, shown) = each(("300", "5:00"), ("1440", "24:00"))
@@ -178,6 +211,16 @@ test "a stay that runs past the year 9999 isn't blamed on the tide" with scenari
   with_tool(() => {
     expect run_changed("cruise", [("legs[{at}].min_stay_minutes", "5000000000")])
       == refusal(leg, "the stay would run past the year 9999")
+  })
+}
+
+test "a line break in a name is replaced in a cut, and escaped in a refusal" with scenarios {
+  forged = ("legs[0].to", `"A\nB"`)
+  with_tool(() => {
+    expect run_changed("margin_flat_out", [forged]).stderr
+      == cut("1, to A\u{fffd}B", "8:00", "7:00")
+    expect run_changed("margin_flat_out", [forged, ("legs[0].min_stay_minutes", "481")])
+      == refusal(`1, to A\x0aB`, "no booking that she can reach lets her leave")
   })
 }
 
