@@ -2,7 +2,8 @@
 import ./berth { Call }
 import ./orders { Order, as_timetable, can_be_sailed_by, leave_margins, leave_more }
 import ./pricing { PricedVoyage, has_estimated_fuel, is_same_voyage, price }
-import ./search { Impossible, calls_soonest, has_obstacle }
+import ./refusal { Impossible, has_obstacle }
+import ./search { calls_soonest }
 import ./shore { is_old_modules, old_timetable }
 import ./timetable { Fault, Passage, Totals, first_fault, totals }
 import ./timetable { has_margin, has_sailing_and_stays, fuel_of, is_unbeaten, is_valid }
@@ -167,7 +168,7 @@ pub fn compare(asked: Voyage) -> Comparison {
 
   // If she is kept at home, the reason that's given is true of the port that's named.
   claim if fails Impossible { leg, obstacle } {
-    leg < asked.legs.size and has_obstacle(asked.legs[leg].to, 0, obstacle)
+    leg < asked.legs.size and has_obstacle(asked.legs[leg].to, obstacle)
   }
 
   voyage = price(asked)

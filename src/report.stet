@@ -4,7 +4,7 @@ import time
 import unicode
 import ./call_list { LocalTime, list_calls }
 import ./comparison { Comparison }
-import ./search { Impossible }
+import ./refusal { Impossible }
 import ./voyage { Leg, Speed, Time, Voyage, is_within }
 
 type Tenths = Decimal(1)

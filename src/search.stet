@@ -3,46 +3,16 @@
 // It goes from port to port, keeping the frontier of the times at which the ship can leave and the
 // fuel that each takes. Then it traces the cheapest way back from the last port. It assumes nothing
 // about the estimator's curve, and a gap between windows costs it nothing, however long.
-import ./berth { Berth, Call, can_be_away, can_call, is_shut_out, is_soonest_call, suits_port }
+import ./berth { Berth, Call, can_be_away, can_call, is_shut_out, is_soonest_call }
 import ./frontier { Way, covers, is_in_order }
 import ./pricing { PricedLeg, PricedVoyage }
 import ./timetable { Passage, can_sail, end_of, fuel_of, is_unbeaten, is_valid, keeps_rules }
 import ./timetable { has_margin, has_margins }
-import ./voyage { Margin, Port, Time, any_time, first_within, is_booked, is_in, is_off_tide }
+import ./voyage { Margin, Port }
 
-// No timetable gets past the port at the end of this leg.
-pub data Impossible { leg: Size, obstacle: Obstacle }
-
-// A time here is the soonest that any timetable could manage.
-pub type Obstacle =
-  | windows_miss_tides
-  | too_late(landfall: Int)
-  | no_tide(ready: Time)
-  | past_calendar(ready: Int)
-  | no_booking(landfall: Int)
-
-spec fn lets_in(to: Port, time: Int) -> Bool {
-  is_booked(to.bookings, time) and is_in(to.arrival_tides, time)
-}
-
-// What the user is told is true of the port.
-pub spec fn has_obstacle(to: Port, margin: Int, obstacle: Obstacle) -> Bool {
-  match obstacle {
-    :windows_miss_tides => every time: Int { not lets_in(to, time) }
-    :too_late(landfall) => every time: Int {
-      if time >= landfall { not lets_in(to, time) }
-    }
-    :no_tide(ready) => is_off_tide(to.departure_tides, ready)
-      and every tide in to.departure_tides { tide.closes < ready }
-    :past_calendar(ready) => ready > any_time.closes
-    // She could make a call, but for the bookings' limits on leaving and the margin.
-    :no_booking(landfall) => is_shut_out(to, landfall, margin) and any call: Call {
-      landfall <= call.arrives
-        and is_booked(to.bookings, call.arrives)
-        and suits_port(to, call.arrives, call.leaves)
-    }
-  }
-}
+// No timetable with the margins gets past the port at the end of this leg. `landfall` is the
+// soonest that one could be off it.
+pub data DeadEnd { leg: Size, landfall: Int }
 
 // The way's positions are in range, and its fuel is the earlier way's plus this leg's.
 spec fn follows(departures: [Way], priced: PricedLeg, way: Way) -> Bool {
@@ -231,25 +201,6 @@ pub fn call_at(landfalls: [Way], to: Port, margin: Margin) -> List<Way> {
   departures
 }
 
-// Why none of the landfalls leads on from the port.
-fn find_obstacle(landfalls: [Way], to: Port, margin: Margin) -> Obstacle {
-  proved require every landfall in landfalls { is_shut_out(to, landfall.time, margin) }
-  claim has_obstacle(to, margin, result)
-
-  allowed = to.allowed_windows()
-  if allowed.is_empty() { return :windows_miss_tides }
-  soonest = landfalls.map(way => way.time).min() else panic("a ship has at least one speed")
-  arrives = first_within(allowed, soonest) else return :too_late(soonest)
-  ready = arrives + to.min_stay
-  if first_within(to.departure_tides, ready) is some(leaves) {
-    spec call = Call { arrives, leaves }
-    prove is_booked(to.bookings, call.arrives) and suits_port(to, call.arrives, call.leaves)
-    return :no_booking(soonest)
-  }
-
-  if ready > any_time.closes { :past_calendar(ready) } else { :no_tide(ready) }
-}
-
 // The passage by which `way` follows from one of the departures.
 fn passage_of(departures: [Way], priced: PricedLeg, margin: Margin, way: Way) -> Passage {
   proved require is_departure(departures, priced, margin, way)
@@ -341,8 +292,8 @@ pub fn cheapest_timetable(voyage: PricedVoyage, margins: [Margin]) -> List<Passa
     }
   }
 
-  claim if fails Impossible { leg, obstacle } {
-    leg < voyage.legs.size and has_obstacle(voyage.legs[leg].leg.to, margins[leg], obstacle)
+  claim if fails DeadEnd { leg, landfall } {
+    leg < voyage.legs.size and is_shut_out(voyage.legs[leg].leg.to, landfall, margins[leg])
   }
 
   var frontiers: List<List<Way>> = [[Way { time: voyage.departs, fuel: 0, previous: 0, pace: 0 }]]
@@ -363,7 +314,8 @@ pub fn cheapest_timetable(voyage: PricedVoyage, margins: [Margin]) -> List<Passa
         }
       }
 
-      fail Impossible { leg: at, obstacle: find_obstacle(landfalls, priced.leg.to, margins[at]) }
+      soonest = landfalls.map(way => way.time).min() else panic("a ship has at least one speed")
+      fail DeadEnd { leg: at, landfall: soonest }
     }
 
     frontiers.push(departures)

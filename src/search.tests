@@ -49,28 +49,19 @@ test "windows thousands of years apart cost nothing" {
 test "a window can be made with no minute to spare, but not a minute sooner" {
   first = open_leg(1000, deep_port([any_time], min_stay: 10))
   expect speeds(plan([first, open_leg(1000, deep_port([window(610, 610)]))])) == [200, 200]
-  expect plan([first, open_leg(1000, deep_port([window(0, 609)]))]) fails Impossible {
+  expect plan([first, open_leg(1000, deep_port([window(0, 609)]))]) fails DeadEnd {
     leg: 1,
-    obstacle: :too_late(610),
+    landfall: 610,
   }
 }
 
 test "a voyage can end in the last minute of the year 9999, but no later" {
   last_hour = [window(any_time.closes - 59, any_time.closes)]
   expect plan([open_leg(1000, deep_port(last_hour, min_stay: 59))])[0].leaves == any_time.closes
-  expect plan([open_leg(1000, deep_port(last_hour, min_stay: 60))]) fails Impossible {
+  expect plan([open_leg(1000, deep_port(last_hour, min_stay: 60))]) fails DeadEnd {
     leg: 0,
-    obstacle: :past_calendar(any_time.closes + 1),
+    landfall: 300,
   }
-}
-
-test "a tide can keep her out of a port, or in it" {
-  expect plan([
-    open_leg(1000, tidal_port([window(400, 500)], [window(501, 600)])),
-  ]) fails Impossible { leg: 0, obstacle: :windows_miss_tides }
-  expect plan([
-    open_leg(1000, tidal_port([window(400, 500)], [window(450, 600)], min_stay: 151)),
-  ]) fails Impossible { leg: 0, obstacle: :no_tide(601) }
 }
 
 test "she hurries to be away by leave_by, and makes up for being held until leave_from" {
@@ -79,14 +70,6 @@ test "she hurries to be away by leave_by, and makes up for being held until leav
   expect speeds(plan([open_leg(1000, early), last])) == [150, 80]
   held = booked_port([booking(any_time, leave_from: 1000)], min_stay: 100)
   expect speeds(plan([open_leg(1000, held), last])) == [80, 150]
-}
-
-test "she can't enter on one booking and leave on another" {
-  bookings = [booking(window(300, 400), leave_by: 599), booking(window(0, 299), 600, 900)]
-  expect plan([open_leg(1000, booked_port(bookings, min_stay: 300))]) fails Impossible {
-    leg: 0,
-    obstacle: :no_booking(300),
-  }
 }
 
 test "she hurries for a margin, which isn't added to her times or carried to the next leg" {
@@ -99,21 +82,7 @@ test "she hurries for a margin, which isn't added to her times or carried to the
 test "a margin can be had flat out, but not a minute more" {
   legs = [open_leg(1000, deep_port([window(0, 330)]))]
   expect speeds(plan(legs, 30)) == [200]
-  expect plan(legs, 31) fails Impossible { leg: 0, .. }
-}
-
-fn obstacle_at(to: Port) -> Obstacle? {
-  _ = plan([open_leg(1000, to)]) catch e { return e.obstacle }
-  none
-}
-
-test "the bookings are only blamed if she could sail without their limits on leaving" {
-  tides = [window(450, 600)]
-  expect obstacle_at(booked_port([booking(window(400, 500), 600)], 150, tides)) is none
-  expect obstacle_at(booked_port([booking(window(400, 500), 601)], 150, tides)) == :no_booking(300)
-  expect obstacle_at(booked_port([booking(window(400, 500), 700)], 151, tides)) == :no_tide(601)
-  expect obstacle_at(booked_port([booking(window(0, 299), leave_by: 0)], 1)) == :too_late(300)
-  expect obstacle_at(booked_port([booking(window(0, 449), 700)], 0, tides)) == :windows_miss_tides
+  expect plan(legs, 31) fails DeadEnd { leg: 0, .. }
 }
 
 fn model_allows(windows: [Window], minute: Int) -> Bool {
@@ -175,7 +144,7 @@ fn expect_model_best(take asked: Voyage, burn: Int, drawn: [Small] = [0, 0, 0]) 
   voyage = price(asked)
   margins = drawn[..asked.legs.size].map(minutes => Margin(minutes))
   best = model_best(voyage, margins) else {
-    expect cheapest_timetable(voyage, margins) fails Impossible { .. }
+    expect cheapest_timetable(voyage, margins) fails DeadEnd { .. }
     return
   }
 

@@ -5,7 +5,8 @@
 import ./berth { Berth, can_be_away }
 import ./frontier { Way, covers, is_in_order }
 import ./pricing { PricedLeg, PricedVoyage }
-import ./search { Impossible, call_at, calls_soonest, cheapest_timetable, has_obstacle, sail }
+import ./refusal { Impossible, find_obstacle, has_obstacle }
+import ./search { DeadEnd, call_at, calls_soonest, cheapest_timetable, sail }
 import ./search { are_complete, are_sound, cheapest_along, keeps_up }
 import ./search { has_every_landfall, misses_no_passage }
 import ./timetable { Passage, fuel_of, has_margins, is_unbeaten, is_valid, totals }
@@ -227,7 +228,7 @@ fn plan_within(voyage: PricedVoyage, limit: Int?, margins: [Margin]) -> Plan? {
     }
   }
 
-  passages = cheapest_timetable(voyage, margins) catch Impossible { .. } { return none }
+  passages = cheapest_timetable(voyage, margins) catch DeadEnd { .. } { return none }
   if is_over(limit, totals(passages).fuel) { return none }
   Plan { margins, passages }
 }
@@ -279,7 +280,7 @@ pub fn plan_voyage(voyage: PricedVoyage, limit: Int?) -> Plan {
   }
 
   claim if fails Impossible { leg, obstacle } {
-    leg < voyage.legs.size and has_obstacle(voyage.legs[leg].leg.to, 0, obstacle)
+    leg < voyage.legs.size and has_obstacle(voyage.legs[leg].leg.to, obstacle)
   }
 
   wanted = voyage.legs.map(priced => priced.leg.margin)
@@ -287,7 +288,11 @@ pub fn plan_voyage(voyage: PricedVoyage, limit: Int?) -> Plan {
   if wants_any and plan_within(voyage, limit, wanted) is some(plan) { return plan }
 
   margins = List.filled(voyage.legs.size, Margin(0))
-  bare = Plan { margins, passages: cheapest_timetable(voyage, margins) }
+  passages = cheapest_timetable(voyage, margins) catch DeadEnd { leg, landfall } {
+    fail Impossible { leg, obstacle: find_obstacle(voyage.legs[leg].leg.to, landfall) }
+  }
+
+  bare = Plan { margins, passages }
   if not wants_any or is_over(limit, totals(bare.passages).fuel) { return bare }
 
   with_whole = raise_margins(voyage, limit, bare, :all_or_none)
