@@ -10,35 +10,55 @@ import ./timetable { Passage, can_sail, end_of, fuel_of, is_unbeaten, is_valid, 
 import ./timetable { has_margin, has_margins }
 import ./voyage { Margin, Port }
 
+part proofs/search
+
 // No timetable with the margins gets past the port at the end of this leg. `landfall` is the
 // soonest that one could be off it.
 pub data DeadEnd { leg: Size, landfall: Int }
 
-// The way's positions are in range, and its fuel is the earlier way's plus this leg's.
-spec fn follows(departures: [Way], priced: PricedLeg, way: Way) -> Bool {
-  way.previous < departures.size
-    and way.pace < priced.paces.size
-    and way.fuel == departures[way.previous].fuel + priced.paces[way.pace].fuel
-}
+pub fn cheapest_timetable(voyage: PricedVoyage, margins: [Margin]) -> List<Passage> {
+  require margins.size == voyage.legs.size
+  claim if succeeds {
+    is_valid(voyage, result) and is_unbeaten(voyage, margins, result)
+  }
 
-spec fn is_landfall(departures: [Way], priced: PricedLeg, way: Way) -> Bool {
-  follows(departures, priced, way)
-    and way.time == departures[way.previous].time + priced.paces[way.pace].minutes
-}
+  claim if succeeds { calls_soonest(voyage.legs, margins, result) }
+  claim if fails {
+    every rival: List<Passage> {
+      not (is_valid(voyage, rival) and has_margins(voyage, margins, rival))
+    }
+  }
 
-// A ship that's off the port by `landfall` can leave it at `leaves`, and no sooner.
-spec fn is_soonest_exit(to: Port, landfall: Int, margin: Int, leaves: Int) -> Bool {
-  any arrives: Int { is_soonest_call(to, landfall, margin, arrives, leaves) }
-}
+  claim if fails DeadEnd { leg, landfall } {
+    leg < voyage.legs.size and is_shut_out(voyage.legs[leg].leg.to, landfall, margins[leg])
+  }
 
-spec fn is_departure(departures: [Way], priced: PricedLeg, margin: Int, way: Way) -> Bool {
-  follows(departures, priced, way)
-    and is_soonest_exit(
-      priced.leg.to,
-      departures[way.previous].time + priced.paces[way.pace].minutes,
-      margin,
-      way.time,
-    )
+  var frontiers: List<List<Way>> = [[Way { time: voyage.departs, fuel: 0, previous: 0, pace: 0 }]]
+  for at, priced in voyage.legs {
+    // Soundness makes the answer valid, and completeness makes it the cheapest.
+    invariant frontiers.size == at + 1 and are_sound(voyage, margins, frontiers)
+    invariant are_complete(voyage, margins, frontiers)  // `frontier_covers_rival` needs this.
+
+    landfalls = sail(frontiers[at], priced)
+    departures = call_at(landfalls, priced.leg.to, margins[at])
+    proof sail_and_call_are_complete(frontiers[at], priced, margins[at], landfalls, departures)
+    if departures.is_empty() {
+      prove every rival: List<Passage> {
+        not (is_valid(voyage, rival) and has_margins(voyage, margins, rival))
+      } by {
+        if is_valid(voyage, rival) and has_margins(voyage, margins, rival) {
+          frontier_covers_rival(voyage, margins, frontiers, rival, at)
+        }
+      }
+
+      soonest = landfalls.map(way => way.time).min() else panic("a ship has at least one speed")
+      fail DeadEnd { leg: at, landfall: soonest }
+    }
+
+    frontiers.push(departures)
+  }
+
+  cheapest_along(voyage, margins, frontiers)
 }
 
 // At her chosen speed, each call has its margin, and of those that do it's the one that leaves
@@ -53,95 +73,6 @@ pub spec fn calls_soonest(legs: [PricedLeg], margins: [Margin], passages: [Passa
       passage.leaves,
     )
   }
-}
-
-// The frontiers start with the voyage, and each way in one can be sailed from the one before.
-pub spec fn are_sound(voyage: PricedVoyage, margins: [Margin], frontiers: [List<Way>]) -> Bool {
-  margins.size == voyage.legs.size
-    and 1 <= frontiers.size <= voyage.legs.size + 1
-    and (every way in frontiers[0] { way.time == voyage.departs and way.fuel == 0 })
-    and every at in 0..frontiers.size - 1 {
-      every way in frontiers[at + 1] {
-        is_departure(frontiers[at], voyage.legs[at], margins[at], way)
-      }
-    }
-}
-
-// Whatever passage follows one of the departures, some way in `next` does at least as well.
-pub spec fn misses_nothing(departures: [Way], priced: PricedLeg, margin: Int, next: [Way]) -> Bool {
-  every way in departures {
-    every passage: Passage {
-      if way.time <= passage.departs
-          and keeps_rules(priced, passage)
-          and has_margin(priced.leg.to, margin, passage) {
-        covers(next, passage.leaves, way.fuel + passage.pace.fuel)
-      }
-    }
-  }
-}
-
-// The frontiers start with the voyage, and none leaves out a way that's worth keeping.
-pub spec fn are_complete(voyage: PricedVoyage, margins: [Margin], frontiers: [List<Way>]) -> Bool {
-  margins.size == voyage.legs.size
-    and 1 <= frontiers.size <= voyage.legs.size + 1
-    and covers(frontiers[0], voyage.departs, 0)
-    and every at in 0..frontiers.size - 1 {
-      misses_nothing(frontiers[at], voyage.legs[at], margins[at], frontiers[at + 1])
-    }
-}
-
-// At each port, the frontier does at least as well as any valid timetable with the margins has so
-// far.
-pub proof fn keeps_up(
-  voyage: PricedVoyage,
-  margins: [Margin],
-  frontiers: [List<Way>],
-  rival: [Passage],
-  at: Int,
-) {
-  require are_complete(voyage, margins, frontiers), 0 <= at < frontiers.size
-  require is_valid(voyage, rival)
-  require every done in 0..at {
-    has_margin(voyage.legs[done].leg.to, margins[done], rival[done])
-  }
-
-  claim covers(
-    frontiers[at],
-    if at == 0 { voyage.departs } else { rival[at - 1].leaves },
-    fuel_of(rival[..at]),
-  )
-
-  if at > 0 { keeps_up(voyage, margins, frontiers, rival, at - 1) }
-}
-
-pub spec fn has_every_landfall(departures: [Way], priced: PricedLeg, landfalls: [Way]) -> Bool {
-  every way in departures {
-    every pace in priced.paces {
-      covers(landfalls, way.time + pace.minutes, way.fuel + pace.fuel)
-    }
-  }
-}
-
-pub spec fn has_every_call(landfalls: [Way], to: Port, margin: Int, next: [Way]) -> Bool {
-  every landfall in landfalls {
-    every call: Call {
-      if can_call(to, landfall.time, margin, call.arrives, call.leaves) {
-        covers(next, call.leaves, landfall.fuel)
-      }
-    }
-  }
-}
-
-pub proof fn misses_no_passage(
-  departures: [Way],
-  priced: PricedLeg,
-  margin: Int,
-  landfalls: [Way],
-  next: [Way],
-) {
-  require has_every_landfall(departures, priced, landfalls)
-  require has_every_call(landfalls, priced.leg.to, margin, next)
-  claim misses_nothing(departures, priced, margin, next)
 }
 
 // The ways to get to the approach of the leg's port.
@@ -201,25 +132,31 @@ pub fn call_at(landfalls: [Way], to: Port, margin: Margin) -> List<Way> {
   departures
 }
 
-// The passage by which `way` follows from one of the departures.
-fn passage_of(departures: [Way], priced: PricedLeg, margin: Margin, way: Way) -> Passage {
-  proved require is_departure(departures, priced, margin, way)
-  claim keeps_rules(priced, result)
-  claim result.departs == departures[way.previous].time and result.leaves == way.time
-  claim result.pace == priced.paces[way.pace]
-  claim is_soonest_call(
-    priced.leg.to,
-    result.departs + result.pace.minutes,
-    margin,
-    result.arrives,
-    result.leaves,
-  )
+// The cheapest timetable, from frontiers that reach the last port.
+pub fn cheapest_along(
+  voyage: PricedVoyage,
+  margins: [Margin],
+  frontiers: [List<Way>],
+) -> List<Passage> {
+  proved require frontiers.size == voyage.legs.size + 1 and frontiers[voyage.legs.size].size > 0
+  proved require are_sound(voyage, margins, frontiers) and are_complete(voyage, margins, frontiers)
+  claim is_valid(voyage, result) and is_unbeaten(voyage, margins, result)
+  claim calls_soonest(voyage.legs, margins, result)
+  claim every way in frontiers[voyage.legs.size] { fuel_of(result) <= way.fuel }
 
-  departs = departures[way.previous].time
-  pace = priced.paces[way.pace]
-  call = Berth(priced.leg.to).soonest_call(departs + pace.minutes, margin)
-    else panic("a way only leaves a port that it could call at")
-  Passage { departs, pace, arrives: call.arrives, leaves: call.leaves }
+  endings = frontiers[voyage.legs.size]
+  best = endings.find_min_by(way => (way.fuel, way.time)) else panic("no frontier is empty")
+  prove every rival: List<Passage> {
+    if is_valid(voyage, rival) and has_margins(voyage, margins, rival) {
+      covers(endings, end_of(voyage.departs, rival), fuel_of(rival))
+    }
+  } by {
+    if is_valid(voyage, rival) and has_margins(voyage, margins, rival) {
+      frontier_covers_rival(voyage, margins, frontiers, rival, voyage.legs.size)
+    }
+  }
+
+  trace_back(voyage, margins, frontiers, best)
 }
 
 // There's a frontier for the start, and one for each leg. `last` is a position in the last of them.
@@ -252,74 +189,23 @@ fn trace_back(
   backward.reversed()
 }
 
-// The cheapest timetable, from frontiers that reach the last port.
-pub fn cheapest_along(
-  voyage: PricedVoyage,
-  margins: [Margin],
-  frontiers: [List<Way>],
-) -> List<Passage> {
-  proved require frontiers.size == voyage.legs.size + 1 and frontiers[voyage.legs.size].size > 0
-  proved require are_sound(voyage, margins, frontiers) and are_complete(voyage, margins, frontiers)
-  claim is_valid(voyage, result) and is_unbeaten(voyage, margins, result)
-  claim calls_soonest(voyage.legs, margins, result)
-  claim every way in frontiers[voyage.legs.size] { fuel_of(result) <= way.fuel }
+// The passage by which `way` follows from one of the departures.
+fn passage_of(departures: [Way], priced: PricedLeg, margin: Margin, way: Way) -> Passage {
+  proved require is_departure(departures, priced, margin, way)
+  claim keeps_rules(priced, result)
+  claim result.departs == departures[way.previous].time and result.leaves == way.time
+  claim result.pace == priced.paces[way.pace]
+  claim is_soonest_call(
+    priced.leg.to,
+    result.departs + result.pace.minutes,
+    margin,
+    result.arrives,
+    result.leaves,
+  )
 
-  endings = frontiers[voyage.legs.size]
-  best = endings.find_min_by(way => (way.fuel, way.time)) else panic("no frontier is empty")
-  prove every rival: List<Passage> {
-    if is_valid(voyage, rival) and has_margins(voyage, margins, rival) {
-      covers(endings, end_of(voyage.departs, rival), fuel_of(rival))
-    }
-  } by {
-    if is_valid(voyage, rival) and has_margins(voyage, margins, rival) {
-      keeps_up(voyage, margins, frontiers, rival, voyage.legs.size)
-    }
-  }
-
-  trace_back(voyage, margins, frontiers, best)
-}
-
-pub fn cheapest_timetable(voyage: PricedVoyage, margins: [Margin]) -> List<Passage> {
-  require margins.size == voyage.legs.size
-  claim if succeeds {
-    is_valid(voyage, result) and is_unbeaten(voyage, margins, result)
-  }
-
-  claim if succeeds { calls_soonest(voyage.legs, margins, result) }
-  claim if fails {
-    every rival: List<Passage> {
-      not (is_valid(voyage, rival) and has_margins(voyage, margins, rival))
-    }
-  }
-
-  claim if fails DeadEnd { leg, landfall } {
-    leg < voyage.legs.size and is_shut_out(voyage.legs[leg].leg.to, landfall, margins[leg])
-  }
-
-  var frontiers: List<List<Way>> = [[Way { time: voyage.departs, fuel: 0, previous: 0, pace: 0 }]]
-  for at, priced in voyage.legs {
-    // Soundness makes the answer valid, and completeness makes it the cheapest.
-    invariant frontiers.size == at + 1 and are_sound(voyage, margins, frontiers)
-    invariant are_complete(voyage, margins, frontiers)  // `keeps_up` needs this.
-
-    landfalls = sail(frontiers[at], priced)
-    departures = call_at(landfalls, priced.leg.to, margins[at])
-    proof misses_no_passage(frontiers[at], priced, margins[at], landfalls, departures)
-    if departures.is_empty() {
-      prove every rival: List<Passage> {
-        not (is_valid(voyage, rival) and has_margins(voyage, margins, rival))
-      } by {
-        if is_valid(voyage, rival) and has_margins(voyage, margins, rival) {
-          keeps_up(voyage, margins, frontiers, rival, at)
-        }
-      }
-
-      soonest = landfalls.map(way => way.time).min() else panic("a ship has at least one speed")
-      fail DeadEnd { leg: at, landfall: soonest }
-    }
-
-    frontiers.push(departures)
-  }
-
-  cheapest_along(voyage, margins, frontiers)
+  departs = departures[way.previous].time
+  pace = priced.paces[way.pace]
+  call = Berth(priced.leg.to).soonest_call(departs + pace.minutes, margin)
+    else panic("a way only leaves a port that it could call at")
+  Passage { departs, pace, arrives: call.arrives, leaves: call.leaves }
 }

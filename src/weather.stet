@@ -7,8 +7,8 @@ import ./frontier { Way, covers, is_in_order }
 import ./pricing { PricedLeg, PricedVoyage }
 import ./refusal { Impossible, find_obstacle, has_obstacle }
 import ./search { DeadEnd, call_at, calls_soonest, cheapest_timetable, sail }
-import ./search { are_complete, are_sound, cheapest_along, keeps_up }
-import ./search { has_every_landfall, misses_no_passage }
+import ./search { are_complete, are_sound, cheapest_along, frontier_covers_rival }
+import ./search { has_every_landfall, sail_and_call_are_complete }
 import ./timetable { Passage, fuel_of, has_margins, is_unbeaten, is_valid, totals }
 import ./timetable { has_margin, has_more, keeps_rules }
 import ./voyage { Margin, Port, any_time }
@@ -206,7 +206,7 @@ fn raise_margins(voyage: PricedVoyage, limit: Int?, plan: Plan, share: Share) ->
     prove can_go_on(landfalls, priced.leg.to, margins[at], onward[at + 1], limit)
     proof misses_no_rival(voyage, limit, margins, plan.margins, frontiers, landfalls, onward, at)
     departures = call_at(landfalls, priced.leg.to, margins[at])
-    proof misses_no_passage(frontiers[at], priced, margins[at], landfalls, departures)
+    proof sail_and_call_are_complete(frontiers[at], priced, margins[at], landfalls, departures)
     prove meet(departures, onward[at + 1], limit)
     frontiers.push(departures)
   }

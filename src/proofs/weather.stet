@@ -131,7 +131,7 @@ proof fn misses_no_rival(
       }
     }
   } by {
-    keeps_up(voyage, earlier, frontiers, rival, at)
+    frontier_covers_rival(voyage, earlier, frontiers, rival, at)
     keeps_ahead(voyage, later, onward, rival, at + 1)
     prove covers(landfalls, rival[at].departs + rival[at].pace.minutes, fuel_of(rival[..at + 1]))
   }
