@@ -283,6 +283,8 @@ proof fn is_away_under(
 // The latest that she may be off a port, as she's planned to and after a delay.
 pub data Deadline { planned: Time, delayed: Time }
 
+pub fn Deadline.latest_landfall(self, margin: Margin) -> Int { min(@planned, @delayed - margin) }
+
 // How late she may be off the port, if she's to be planned to leave it by `away_by`.
 pub fn Berth.deadline(self, away_by: Int) -> Deadline? {
   claim every landfall: Int {

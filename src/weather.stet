@@ -4,14 +4,15 @@
 // more than a valid old timetable. That timetable's fuel is the `limit` here.
 import ./berth { Berth, can_be_away }
 import ./frontier { Way, covers, is_in_order }
+import ./onward { WayOnward, are_ways_onward, is_sound_step_back, onward_covers_rival, ways_onward }
 import ./pricing { PricedLeg, PricedVoyage }
 import ./refusal { Impossible, find_obstacle, has_obstacle }
 import ./search { DeadEnd, call_at, calls_soonest, cheapest_timetable, sail }
 import ./search { are_complete, are_sound, cheapest_along, frontier_covers_rival }
 import ./search { has_every_landfall, sail_and_call_are_complete }
 import ./timetable { Passage, fuel_of, has_margins, is_unbeaten, is_valid, totals }
-import ./timetable { has_margin, has_more, keeps_rules }
-import ./voyage { Margin, Port, any_time }
+import ./timetable { has_margin, has_more }
+import ./voyage { Margin, Port }
 
 part proofs/weather
 
@@ -53,82 +54,10 @@ spec fn is_too_much(
   }
 }
 
-// A way onward has the latest time from which she can finish the voyage, and the fuel that she then
-// has to burn. The time is negated, so that lower is better, as in any frontier.
-//
-// Given the ways onward from leaving a port, these are the ways onward from being off it.
-fn ways_in(exits: [Way], to: Port, margin: Margin) -> List<Way> {
-  claim every way in result {
-    any exit in exits {
-      way.fuel == exit.fuel and can_be_away(to, -way.time, margin, -exit.time)
-    }
-  }
-
-  claim every exit in exits {
-    every landfall: Int {
-      if can_be_away(to, landfall, margin, -exit.time) { covers(result, -landfall, exit.fuel) }
-    }
-  }
-
-  port_berth = Berth(to)
-  var ways = List<Way>()
-  for at, exit in exits {
-    invariant every done in 0..at {
-      every landfall: Int {
-        if can_be_away(to, landfall, margin, -exits[done].time) {
-          covers(ways, -landfall, exits[done].fuel)
-        }
-      }
-    }
-
-    due = port_berth.deadline(-exit.time) else continue
-    frontier.add(edit ways, Way { ..exit, time: -min(due.planned, due.delayed - margin) })
-  }
-
-  ways
-}
-
-// The same, from the start of the leg to that port.
-fn ways_from_start(exits: [Way], priced: PricedLeg, margin: Margin) -> List<Way> {
-  claim lead_on(result, priced, margin, exits) and miss_no_way(result, priced, margin, exits)
-
-  landfalls = ways_in(exits, priced.leg.to, margin)
-  prove every exit in exits {
-    every passage: Passage {
-      if has_margin(priced.leg.to, margin, passage) and passage.leaves <= -exit.time {
-        covers(landfalls, -passage.departs - passage.pace.minutes, exit.fuel)
-      }
-    }
-  } by {
-    prove can_be_away(
-      priced.leg.to,
-      max(passage.departs + passage.pace.minutes, Int.min_value()),
-      margin,
-      -exit.time,
-    )
-  }
-
-  sail(landfalls, priced)
-}
-
-// The ways onward with these margins, from the start of each leg and from the end of the voyage.
-fn ways_onward(voyage: PricedVoyage, margins: [Margin]) -> List<List<Way>> {
-  proved require margins.size == voyage.legs.size
-  claim are_onward_from(voyage, margins, result, 0)
-
-  var onward = List.filled(voyage.legs.size, List<Way>())
-  onward.push([Way { time: -any_time.closes, fuel: 0, previous: 0, pace: 0 }])
-  for at, priced in reverse voyage.legs {
-    onward[at] = ways_from_start(onward[at + 1], priced, margins[at])
-  }
-
-  onward
-}
-
 fn is_over(limit: Int?, fuel: Int) -> Bool { limit is some(most) and fuel > most }
 
 // The most that she can have in hand at a port, and still finish the voyage within the limit.
-fn most_in_hand(landfalls: [Way], to: Port, exits: [Way], limit: Int?) -> Int {
+fn most_in_hand(landfalls: [Way], to: Port, exits: [WayOnward], limit: Int?) -> Int {
   proved require is_in_order(landfalls)
   claim result >= 0 and every margin: Margin {
     if margin > 0 {
@@ -143,7 +72,7 @@ fn most_in_hand(landfalls: [Way], to: Port, exits: [Way], limit: Int?) -> Int {
     spare = limit.map(fuel => fuel - exit.fuel)
     too_fast = landfalls.partition_point(way => is_over(spare, way.fuel))
     soonest = landfalls.get(too_fast) else continue
-    due = port_berth.deadline(-exit.time) else continue
+    due = port_berth.deadline(exit.latest) else continue
     if soonest.time <= due.planned { most = max(most, due.delayed - soonest.time) }
   }
 
@@ -190,7 +119,7 @@ fn raise_margins(voyage: PricedVoyage, limit: Int?, plan: Plan, share: Share) ->
   onward = ways_onward(voyage, plan.margins)
   var margins = copy plan.margins
   var frontiers: List<List<Way>> = [[Way { time: voyage.departs, fuel: 0, previous: 0, pace: 0 }]]
-  proof keeps_ahead(voyage, plan.margins, onward, plan.passages, 0)
+  proof onward_covers_rival(voyage, plan.margins, onward, plan.passages, 0)
   for at, priced in voyage.legs {
     invariant are_complete(voyage, margins, frontiers) and is_in_order(frontiers[at])
     invariant every later in at..margins.size { margins[later] == plan.margins[later] }
