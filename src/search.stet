@@ -33,32 +33,20 @@ pub fn cheapest_timetable(voyage: PricedVoyage, margins: [Margin]) -> List<Passa
     leg < voyage.legs.size and is_shut_out(voyage.legs[leg].leg.to, landfall, margins[leg])
   }
 
-  var frontiers: List<List<Way>> = [[Way { time: voyage.departs, fuel: 0, previous: 0, pace: 0 }]]
-  for at, priced in voyage.legs {
-    // Soundness makes the answer valid, and completeness makes it the cheapest.
-    invariant frontiers.size == at + 1 and are_sound(voyage, margins, frontiers)
-    invariant are_complete(voyage, margins, frontiers)  // `frontier_covers_rival` needs this.
+  var search = Search(voyage)
+  for at, margin in margins {
+    invariant search.voyage == voyage and search.margins == margins[..at]
+    invariant not search.departures().is_empty()
 
-    landfalls = sail(frontiers[at], priced)
-    departures = call_at(landfalls, priced.leg.to, margins[at])
-    proof sail_and_call_are_complete(frontiers[at], priced, margins[at], landfalls, departures)
-    if departures.is_empty() {
-      prove every rival: List<Passage> {
-        not (is_valid(voyage, rival) and has_margins(voyage, margins, rival))
-      } by {
-        if is_valid(voyage, rival) and has_margins(voyage, margins, rival) {
-          frontier_covers_rival(voyage, margins, frontiers, rival, at)
-        }
-      }
-
-      soonest = landfalls.map(way => way.time).min() else panic("a ship has at least one speed")
-      fail DeadEnd { leg: at, landfall: soonest }
+    soonest = search.landfalls.first() else panic("a ship has at least one speed")
+    search.advance(margin)
+    if search.departures().is_empty() {
+      proof dead_end_stops_every_rival(search, margins)
+      fail DeadEnd { leg: at, landfall: soonest.time }
     }
-
-    frontiers.push(departures)
   }
 
-  cheapest_along(voyage, margins, frontiers)
+  search.cheapest()
 }
 
 // At her chosen speed, each call has its margin, and of those that do it's the one that leaves
@@ -75,10 +63,80 @@ pub spec fn calls_soonest(legs: [PricedLeg], margins: [Margin], passages: [Passa
   }
 }
 
+// A search that has left some of the ports, and is off the next one. Its margin there can still be
+// chosen.
+pub type Search {
+  pub readonly voyage: read PricedVoyage,
+  pub readonly margins: List<Margin>,  // One for each port that she has left.
+  frontiers: List<List<Way>>,          // The ways to start, and to leave each of those ports.
+  pub readonly landfalls: List<Way>,   // The ways to be off the next port, if there is one.
+}
+  claim are_sound(@voyage, @margins, @frontiers) and are_complete(@voyage, @margins, @frontiers)
+  claim is_in_order(@landfalls)
+  claim if @margins.size < @voyage.legs.size {
+    are_landfalls(@frontiers[@margins.size], @voyage.legs[@margins.size], @landfalls)
+  }
+
+pub fn Search.new(voyage: PricedVoyage) -> Search {
+  claim result.voyage == voyage and result.margins.is_empty()
+  claim covers(result.departures(), voyage.departs, 0)
+
+  start: List<Way> = [Way { time: voyage.departs, fuel: 0, previous: 0, pace: 0 }]
+  Search { voyage, margins: [], landfalls: sail_leg(voyage, 0, start), frontiers: [start] }
+}
+
+// The ways to leave the port that she called at last, or the first port if there's been no call.
+pub fn Search.departures(self) -> [Way] { @frontiers[@margins.size] }
+
+// Calls at the next port with this margin in hand, and sails for the one after it.
+pub fn Search.advance(edit self, margin: Margin) {
+  proved require @margins.size < @voyage.legs.size
+  claim @voyage == old @voyage and @margins == old @margins + [margin]
+  claim has_every_call(
+    old @landfalls,
+    @voyage.legs[old @margins.size].leg.to,
+    margin,
+    @departures(),
+  )
+
+  at = @margins.size
+  departures = call_at(@landfalls, @voyage.legs[at].leg.to, margin)
+  proof sail_and_call_are_complete(@frontiers[at], @voyage.legs[at], margin, @landfalls, departures)
+  @landfalls = sail_leg(@voyage, at + 1, departures)
+  @frontiers.push(departures)
+  @margins.push(margin)
+}
+
+// The cheapest timetable, once she has left the last port.
+pub fn Search.cheapest(self) -> List<Passage> {
+  proved require @margins.size == @voyage.legs.size and not @departures().is_empty()
+  claim is_valid(@voyage, result) and is_unbeaten(@voyage, @margins, result)
+  claim calls_soonest(@voyage.legs, @margins, result)
+  claim every way in @departures() { fuel_of(result) <= way.fuel }
+
+  endings = @departures()
+  best = endings.find_min_by(way => (way.fuel, way.time)) else panic("no frontier is empty")
+  prove every rival: List<Passage> {
+    if is_valid(@voyage, rival) and has_margins(@voyage, @margins, rival) {
+      covers(endings, end_of(@voyage.departs, rival), fuel_of(rival))
+    }
+  } by {
+    if is_valid(@voyage, rival) and has_margins(@voyage, @margins, rival) {
+      frontier_covers_rival(@voyage, @margins, @frontiers, rival, @voyage.legs.size)
+    }
+  }
+
+  trace_back(@voyage, @margins, @frontiers, best)
+}
+
+// There's nowhere to sail after the last port.
+fn sail_leg(voyage: PricedVoyage, at: Size, departures: [Way]) -> List<Way> {
+  if at < voyage.legs.size { sail(departures, voyage.legs[at]) } else { [] }
+}
+
 // The ways to get to the approach of the leg's port.
-pub fn sail(departures: [Way], priced: PricedLeg) -> List<Way> {
-  claim every way in result { is_landfall(departures, priced, way) }
-  claim has_every_landfall(departures, priced, result)
+fn sail(departures: [Way], priced: PricedLeg) -> List<Way> {
+  claim are_landfalls(departures, priced, result)
   claim if is_in_order(departures) { is_in_order(result) }
 
   var landfalls = List<Way>()
@@ -97,7 +155,7 @@ pub fn sail(departures: [Way], priced: PricedLeg) -> List<Way> {
 }
 
 // The ways to leave the port again. Arriving or leaving later than she has to never helps.
-pub fn call_at(landfalls: [Way], to: Port, margin: Margin) -> List<Way> {
+fn call_at(landfalls: [Way], to: Port, margin: Margin) -> List<Way> {
   claim every way in result {
     any landfall in landfalls {
       way == Way { ..landfall, time: way.time }
@@ -132,33 +190,6 @@ pub fn call_at(landfalls: [Way], to: Port, margin: Margin) -> List<Way> {
   departures
 }
 
-// The cheapest timetable, from frontiers that reach the last port.
-pub fn cheapest_along(
-  voyage: PricedVoyage,
-  margins: [Margin],
-  frontiers: [List<Way>],
-) -> List<Passage> {
-  proved require frontiers.size == voyage.legs.size + 1 and frontiers[voyage.legs.size].size > 0
-  proved require are_sound(voyage, margins, frontiers) and are_complete(voyage, margins, frontiers)
-  claim is_valid(voyage, result) and is_unbeaten(voyage, margins, result)
-  claim calls_soonest(voyage.legs, margins, result)
-  claim every way in frontiers[voyage.legs.size] { fuel_of(result) <= way.fuel }
-
-  endings = frontiers[voyage.legs.size]
-  best = endings.find_min_by(way => (way.fuel, way.time)) else panic("no frontier is empty")
-  prove every rival: List<Passage> {
-    if is_valid(voyage, rival) and has_margins(voyage, margins, rival) {
-      covers(endings, end_of(voyage.departs, rival), fuel_of(rival))
-    }
-  } by {
-    if is_valid(voyage, rival) and has_margins(voyage, margins, rival) {
-      frontier_covers_rival(voyage, margins, frontiers, rival, voyage.legs.size)
-    }
-  }
-
-  trace_back(voyage, margins, frontiers, best)
-}
-
 // There's a frontier for the start, and one for each leg. `last` is a position in the last of them.
 fn trace_back(
   voyage: PricedVoyage,
@@ -166,7 +197,7 @@ fn trace_back(
   frontiers: [List<Way>],
   last: Size,
 ) -> List<Passage> {
-  proved require frontiers.size == voyage.legs.size + 1 and are_sound(voyage, margins, frontiers)
+  proved require margins.size == voyage.legs.size and are_sound(voyage, margins, frontiers)
   proved require last < frontiers[voyage.legs.size].size
   claim is_valid(voyage, result) and calls_soonest(voyage.legs, margins, result)
   claim fuel_of(result) == frontiers[voyage.legs.size][last].fuel

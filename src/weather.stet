@@ -3,16 +3,15 @@
 // A margin gives way to two rules: a voyage that can be sailed is never refused, and it never burns
 // more than a valid old timetable. That timetable's fuel is the `limit` here.
 import ./berth { Berth, can_be_away }
-import ./frontier { Way, covers, is_in_order }
+import ./frontier { Way, is_in_order }
 import ./onward { WayOnward, are_ways_onward, is_sound_step_back, onward_covers_rival, ways_onward }
-import ./pricing { PricedLeg, PricedVoyage }
+import ./pricing { PricedVoyage }
 import ./refusal { Impossible, find_obstacle, has_obstacle }
-import ./search { DeadEnd, call_at, calls_soonest, cheapest_timetable, sail }
-import ./search { are_complete, are_sound, cheapest_along, frontier_covers_rival }
-import ./search { has_every_landfall, sail_and_call_are_complete }
+import ./search { DeadEnd, Search, calls_soonest, cheapest_timetable }
+import ./search { has_every_landfall, landfalls_cover_rival }
 import ./timetable { Passage, fuel_of, has_margins, is_unbeaten, is_valid, totals }
 import ./timetable { has_margin, has_more }
-import ./voyage { Margin, Port }
+import ./voyage { Leg, Margin, Port }
 
 part proofs/weather
 
@@ -43,7 +42,7 @@ spec fn is_too_much(
   at: Int,
   margin: Int,
 ) -> Bool {
-  0 <= at < voyage.legs.size and earlier.size == voyage.legs.size and every rival: List<Passage> {
+  0 <= at < voyage.legs.size and at <= earlier.size and every rival: List<Passage> {
     if is_affordable(voyage, limit, rival)
         and has_margins(voyage, later, rival)
         and (every done in 0..at {
@@ -61,7 +60,7 @@ fn most_in_hand(landfalls: [Way], to: Port, exits: [WayOnward], limit: Int?) -> 
   proved require is_in_order(landfalls)
   claim result >= 0 and every margin: Margin {
     if margin > 0 {
-      (margin <= result) == can_go_on(landfalls, to, margin, exits, limit)
+      (margin <= result) == can_finish_from_sea(landfalls, to, margin, exits, limit)
     }
   }
 
@@ -79,7 +78,28 @@ fn most_in_hand(landfalls: [Way], to: Port, exits: [WayOnward], limit: Int?) -> 
   most
 }
 
+// The whole margins are handed out first, and then what's left of the others.
 type Share = all_or_none | any_part
+
+// What she's to keep on a leg that `had` some margin already. She can always finish with that, so
+// she never keeps less.
+fn margin_to_keep(
+  landfalls: [Way],
+  leg: Leg,
+  exits: [WayOnward],
+  limit: Int?,
+  had: Margin,
+  share: Share,
+) -> Margin {
+  proved require is_in_order(landfalls)
+
+  most = most_in_hand(landfalls, leg.to, exits, limit)
+  if most >= leg.margin { return leg.margin }
+  match share {
+    :all_or_none => had
+    :any_part => Margin(most)
+  }
+}
 
 // Each leg keeps what it had, and the next amount that it could be given is too much.
 spec fn is_raised(
@@ -90,20 +110,16 @@ spec fn is_raised(
   share: Share,
   count: Int,
 ) -> Bool {
-  had.size == voyage.legs.size
-    and kept.size == had.size
-    and count <= kept.size
-    and every at in 0..count {
-      wanted = voyage.legs[at].leg.margin
-      had[at] <= kept[at] <= wanted
-        and if kept[at] < wanted {
-          match share {
-            :all_or_none =>
-              kept[at] == had[at] and is_too_much(voyage, limit, kept, had, at, wanted)
-            :any_part => is_too_much(voyage, limit, kept, had, at, kept[at] + 1)
-          }
+  had.size == voyage.legs.size and count <= kept.size <= had.size and every at in 0..count {
+    wanted = voyage.legs[at].leg.margin
+    had[at] <= kept[at] <= wanted
+      and if kept[at] < wanted {
+        match share {
+          :all_or_none => kept[at] == had[at] and is_too_much(voyage, limit, kept, had, at, wanted)
+          :any_part => is_too_much(voyage, limit, kept, had, at, kept[at] + 1)
         }
-    }
+      }
+  }
 }
 
 // Each leg in turn gets as much more of its margin as it can, without taking any from the others.
@@ -117,30 +133,19 @@ fn raise_margins(voyage: PricedVoyage, limit: Int?, plan: Plan, share: Share) ->
   claim is_raised(voyage, limit, plan.margins, result.margins, share, voyage.legs.size)
 
   onward = ways_onward(voyage, plan.margins)
-  var margins = copy plan.margins
-  var frontiers: List<List<Way>> = [[Way { time: voyage.departs, fuel: 0, previous: 0, pace: 0 }]]
+  var search = Search(voyage)
   proof onward_covers_rival(voyage, plan.margins, onward, plan.passages, 0)
   for at, priced in voyage.legs {
-    invariant are_complete(voyage, margins, frontiers) and is_in_order(frontiers[at])
-    invariant every later in at..margins.size { margins[later] == plan.margins[later] }
+    invariant search.voyage == voyage and search.margins.size == at
+    invariant is_raised(voyage, limit, plan.margins, search.margins, share, at)
+    invariant can_finish_from_port(search.departures(), onward[at], limit)
 
-    // She can always finish with the margins that she had, so `most` is never less than this leg's.
-    invariant meet(frontiers[at], onward[at], limit)
-
-    landfalls = sail(frontiers[at], priced)
-    proof goes_on(frontiers[at], landfalls, onward[at], priced, margins[at], onward[at + 1], limit)
-    wanted = priced.leg.margin
-    most = Margin(min(wanted, most_in_hand(landfalls, priced.leg.to, onward[at + 1], limit)))
-    if most == wanted or share is :any_part { margins[at] = most }
-    prove can_go_on(landfalls, priced.leg.to, margins[at], onward[at + 1], limit)
-    proof misses_no_rival(voyage, limit, margins, plan.margins, frontiers, landfalls, onward, at)
-    departures = call_at(landfalls, priced.leg.to, margins[at])
-    proof sail_and_call_are_complete(frontiers[at], priced, margins[at], landfalls, departures)
-    prove meet(departures, onward[at + 1], limit)
-    frontiers.push(departures)
+    proof next_margin_is_exact(search, limit, plan.margins, onward)
+    had = plan.margins[at]
+    search.advance(margin_to_keep(search.landfalls, priced.leg, onward[at + 1], limit, had, share))
   }
 
-  Plan { passages: cheapest_along(voyage, margins, frontiers), margins }
+  Plan { margins: search.margins, passages: search.cheapest() }
 }
 
 fn plan_within(voyage: PricedVoyage, limit: Int?, margins: [Margin]) -> Plan? {

@@ -31,11 +31,11 @@ spec fn is_departure(departures: [Way], priced: PricedLeg, margin: Int, way: Way
 }
 
 // The frontiers start with the voyage, and each way in one can be sailed from the one before.
-pub spec fn are_sound(voyage: PricedVoyage, margins: [Margin], frontiers: [List<Way>]) -> Bool {
-  margins.size == voyage.legs.size
-    and 1 <= frontiers.size <= voyage.legs.size + 1
+spec fn are_sound(voyage: PricedVoyage, margins: [Margin], frontiers: [List<Way>]) -> Bool {
+  margins.size <= voyage.legs.size
+    and frontiers.size == margins.size + 1
     and (every way in frontiers[0] { way.time == voyage.departs and way.fuel == 0 })
-    and every at in 0..frontiers.size - 1 {
+    and every at in 0..margins.size {
       every way in frontiers[at + 1] {
         is_departure(frontiers[at], voyage.legs[at], margins[at], way)
       }
@@ -50,6 +50,11 @@ pub spec fn has_every_landfall(departures: [Way], priced: PricedLeg, landfalls: 
   }
 }
 
+spec fn are_landfalls(departures: [Way], priced: PricedLeg, landfalls: [Way]) -> Bool {
+  has_every_landfall(departures, priced, landfalls)
+    and every way in landfalls { is_landfall(departures, priced, way) }
+}
+
 pub spec fn has_every_call(landfalls: [Way], to: Port, margin: Int, next: [Way]) -> Bool {
   every landfall in landfalls {
     every call: Call {
@@ -61,12 +66,7 @@ pub spec fn has_every_call(landfalls: [Way], to: Port, margin: Int, next: [Way])
 }
 
 // Whatever passage follows one of the departures, some way in `next` does at least as well.
-pub spec fn is_complete_step(
-  departures: [Way],
-  priced: PricedLeg,
-  margin: Int,
-  next: [Way],
-) -> Bool {
+spec fn is_complete_step(departures: [Way], priced: PricedLeg, margin: Int, next: [Way]) -> Bool {
   every way in departures {
     every passage: Passage {
       if way.time <= passage.departs
@@ -79,16 +79,16 @@ pub spec fn is_complete_step(
 }
 
 // The frontiers start with the voyage, and none leaves out a way that's worth keeping.
-pub spec fn are_complete(voyage: PricedVoyage, margins: [Margin], frontiers: [List<Way>]) -> Bool {
-  margins.size == voyage.legs.size
-    and 1 <= frontiers.size <= voyage.legs.size + 1
+spec fn are_complete(voyage: PricedVoyage, margins: [Margin], frontiers: [List<Way>]) -> Bool {
+  margins.size <= voyage.legs.size
+    and frontiers.size == margins.size + 1
     and covers(frontiers[0], voyage.departs, 0)
-    and every at in 0..frontiers.size - 1 {
+    and every at in 0..margins.size {
       is_complete_step(frontiers[at], voyage.legs[at], margins[at], frontiers[at + 1])
     }
 }
 
-pub proof fn sail_and_call_are_complete(
+proof fn sail_and_call_are_complete(
   departures: [Way],
   priced: PricedLeg,
   margin: Int,
@@ -102,7 +102,7 @@ pub proof fn sail_and_call_are_complete(
 
 // At each port, the frontier does at least as well as any valid timetable with the margins has so
 // far.
-pub proof fn frontier_covers_rival(
+proof fn frontier_covers_rival(
   voyage: PricedVoyage,
   margins: [Margin],
   frontiers: [List<Way>],
@@ -123,5 +123,35 @@ pub proof fn frontier_covers_rival(
 
   if at > 0 {
     frontier_covers_rival(voyage, margins, frontiers, rival, at - 1)
+  }
+}
+
+// So do the landfalls, off the next port.
+pub proof fn landfalls_cover_rival(search: Search, rival: [Passage]) {
+  require search.margins.size < search.voyage.legs.size, is_valid(search.voyage, rival)
+  require every done, margin in search.margins {
+    has_margin(search.voyage.legs[done].leg.to, margin, rival[done])
+  }
+
+  claim covers(
+    search.landfalls,
+    rival[search.margins.size].departs + rival[search.margins.size].pace.minutes,
+    fuel_of(rival[..search.margins.size + 1]),
+  )
+
+  frontier_covers_rival(search.voyage, search.margins, search.frontiers, rival, search.margins.size)
+}
+
+proof fn dead_end_stops_every_rival(search: Search, margins: [Margin]) {
+  require search.departures().is_empty()
+  require search.margins.size <= margins.size, search.margins == margins[..search.margins.size]
+  claim every rival: List<Passage> {
+    not (is_valid(search.voyage, rival) and has_margins(search.voyage, margins, rival))
+  } by {
+    if is_valid(search.voyage, rival) and has_margins(search.voyage, margins, rival) {
+      frontier_covers_rival(
+        search.voyage, search.margins, search.frontiers, rival, search.margins.size,
+      )
+    }
   }
 }

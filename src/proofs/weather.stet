@@ -2,80 +2,74 @@
 part of weather
 
 // One of the departures is in time for a way onward, and the two together are within the limit.
-spec fn meet(departures: [Way], onward: [WayOnward], limit: Int?) -> Bool {
+spec fn can_finish_from_port(departures: [Way], starts: [WayOnward], limit: Int?) -> Bool {
   any departure in departures {
-    any way in onward {
-      departure.time <= way.latest and fits(limit, departure.fuel + way.fuel)
+    any start in starts {
+      departure.time <= start.latest and fits(limit, departure.fuel + start.fuel)
     }
   }
 }
 
-spec fn can_reach(landfalls: [Way], to: Port, margin: Int, exit: WayOnward, limit: Int?) -> Bool {
-  any landfall in landfalls {
-    can_be_away(to, landfall.time, margin, exit.latest) and fits(limit, landfall.fuel + exit.fuel)
-  }
-}
-
-spec fn can_go_on(
+// The same, from one of the landfalls, after a call with this margin in hand.
+spec fn can_finish_from_sea(
   landfalls: [Way],
   to: Port,
   margin: Int,
   exits: [WayOnward],
   limit: Int?,
 ) -> Bool {
-  any exit in exits { can_reach(landfalls, to, margin, exit, limit) }
+  any exit in exits { can_reach_exit(landfalls, to, margin, exit, limit) }
 }
 
-// If she can finish from the start of a leg, she can from its landfall.
-proof fn goes_on(
-  departures: [Way],
+spec fn can_reach_exit(
   landfalls: [Way],
-  ways: [WayOnward],
-  priced: PricedLeg,
+  to: Port,
   margin: Int,
-  exits: [WayOnward],
+  exit: WayOnward,
   limit: Int?,
-) {
-  require meet(departures, ways, limit), is_sound_step_back(ways, priced, margin, exits)
-  require has_every_landfall(departures, priced, landfalls)
-  claim can_go_on(landfalls, priced.leg.to, margin, exits, limit)
+) -> Bool {
+  any landfall in landfalls {
+    can_be_away(to, landfall.time, margin, exit.latest) and fits(limit, landfall.fuel + exit.fuel)
+  }
 }
 
-// A margin that none of the landfalls can go on with is one that no timetable has.
-proof fn misses_no_rival(
-  voyage: PricedVoyage,
+// At the next port she can still finish with the margin that she had. Any margin that she can't
+// finish with is one that no affordable timetable has.
+proof fn next_margin_is_exact(
+  search: Search,
   limit: Int?,
-  earlier: [Margin],
-  later: [Margin],
-  frontiers: [List<Way>],
-  landfalls: [Way],
+  had: [Margin],
   onward: [List<WayOnward>],
-  at: Int,
 ) {
-  require are_complete(voyage, earlier, frontiers), are_ways_onward(voyage, later, onward, 0)
-  require frontiers.size == at + 1, at < voyage.legs.size
-  require has_every_landfall(frontiers[at], voyage.legs[at], landfalls)
+  spec voyage = search.voyage
+  spec at = search.margins.size
+
+  require at < voyage.legs.size, are_ways_onward(voyage, had, onward, 0)
+  require can_finish_from_port(search.departures(), onward[at], limit)
+
+  spec to = voyage.legs[at].leg.to
+  claim can_finish_from_sea(search.landfalls, to, had[at], onward[at + 1], limit)
   claim every margin: Margin {
-    can_go_on(landfalls, voyage.legs[at].leg.to, margin, onward[at + 1], limit)
-      or is_too_much(voyage, limit, earlier, later, at, margin)
+    can_finish_from_sea(search.landfalls, to, margin, onward[at + 1], limit)
+      or is_too_much(voyage, limit, search.margins, had, at, margin)
   }
 
-  to = voyage.legs[at].leg.to
+  prove has_every_landfall(search.departures(), voyage.legs[at], search.landfalls)
+  prove is_sound_step_back(onward[at], voyage.legs[at], had[at], onward[at + 1])
   prove every rival: List<Passage> {
     if is_affordable(voyage, limit, rival)
-        and has_margins(voyage, later, rival)
+        and has_margins(voyage, had, rival)
         and (every done in 0..at {
-          has_margin(voyage.legs[done].leg.to, earlier[done], rival[done])
+          has_margin(voyage.legs[done].leg.to, search.margins[done], rival[done])
         }) {
       every margin: Margin {
         if has_margin(to, margin, rival[at]) {
-          can_go_on(landfalls, to, margin, onward[at + 1], limit)
+          can_finish_from_sea(search.landfalls, to, margin, onward[at + 1], limit)
         }
       }
     }
   } by {
-    frontier_covers_rival(voyage, earlier, frontiers, rival, at)
-    onward_covers_rival(voyage, later, onward, rival, at + 1)
-    prove covers(landfalls, rival[at].departs + rival[at].pace.minutes, fuel_of(rival[..at + 1]))
+    landfalls_cover_rival(search, rival)
+    onward_covers_rival(voyage, had, onward, rival, at + 1)
   }
 }
