@@ -11,16 +11,18 @@ pub spec fn suits_port(to: Port, arrives: Int, leaves: Int) -> Bool {
     and is_in(to.departure_tides, leaves)
 }
 
-// Had the sailing taken `margin` minutes longer, she could still have called under this booking,
-// and entered on a tide that her planned entry is on.
-pub spec fn has_in_hand(
+// The call keeps to this booking, with the margin in hand. That is, had the sailing taken `margin`
+// minutes longer, she could still have called under it, and entered on a tide that her planned
+// entry is on.
+pub spec fn keeps_with_margin(
   to: Port,
   booking: Booking,
   landfall: Int,
   margin: Int,
   arrives: Int,
+  leaves: Int,
 ) -> Bool {
-  any late: Call {
+  keeps_to(booking, arrives, leaves) and any late: Call {
     landfall + margin <= late.arrives
       and suits_port(to, late.arrives, late.leaves)
       and keeps_to(booking, late.arrives, late.leaves)
@@ -32,7 +34,7 @@ pub spec fn has_in_hand(
 // and on a tide that leave her the margin.
 pub spec fn can_call(to: Port, landfall: Int, margin: Int, arrives: Int, leaves: Int) -> Bool {
   landfall <= arrives and suits_port(to, arrives, leaves) and any booking in to.bookings {
-    keeps_to(booking, arrives, leaves) and has_in_hand(to, booking, landfall, margin, arrives)
+    keeps_with_margin(to, booking, landfall, margin, arrives, leaves)
   }
 }
 
@@ -92,7 +94,7 @@ pub type Berth {
   pub readonly to: read Port,
   tides: Tides,
   slots: List<Slot>,
-  enter_by: List<Time>,  // For each slot, the latest entry under it or any before it.
+  latest_entry_so_far: List<Time>,  // For each slot, the latest under it or any slot before it.
 }
   claim @tides.are_of(@to)
   claim every slot in @slots {
@@ -102,8 +104,8 @@ pub type Berth {
   claim every later in 0..@slots.size {
     every at in 0..later { @slots[at].soonest.leaves <= @slots[later].soonest.leaves }
   }
-  claim @enter_by.size == @slots.size
-    and every at, time in @enter_by { is_latest_entry(@slots, at, time) }
+  claim @latest_entry_so_far.size == @slots.size
+    and every at, time in @latest_entry_so_far { is_latest_entry(@slots, at, time) }
 
 spec fn is_latest_entry(slots: [Slot], last: Int, time: Int) -> Bool {
   last < slots.size
@@ -111,7 +113,7 @@ spec fn is_latest_entry(slots: [Slot], last: Int, time: Int) -> Bool {
     and any at in 0..=last { slots[at].latest.arrives == time }
 }
 
-fn latest_entries(slots: [Slot]) -> List<Time> {
+fn latest_entries_so_far(slots: [Slot]) -> List<Time> {
   claim result.size == slots.size and every at, time in result { is_latest_entry(slots, at, time) }
 
   var times = List<Time>()
@@ -167,7 +169,7 @@ pub fn Berth.new(to: Port) -> Berth {
   }
 
   in_order = slots.sorted_by(slot => slot.soonest.leaves)
-  Berth { to, tides, enter_by: latest_entries(in_order), slots: in_order }
+  Berth { to, tides, latest_entry_so_far: latest_entries_so_far(in_order), slots: in_order }
 }
 
 // She takes the call that leaves sooner, and on a tie the one that enters sooner.
@@ -186,6 +188,8 @@ pub fn Berth.soonest_call(self, landfall: Int, margin: Margin) -> Call? {
   // She passes up any tide that the delay would lose her.
   tide = try @tides.arrival.next_tide(landfall + margin)
   unbooked = try @tides.first_call(max(landfall, tide.opens), landfall)
+
+  // With no margin the delayed call is the same one, so this only saves searching the tides again.
   delayed = if margin == 0 { unbooked } else { try @tides.first_call(landfall + margin, landfall) }
   prove every other: Call {
     if can_call(@to, landfall, margin, other.arrives, other.leaves) {
@@ -306,7 +310,7 @@ pub fn Berth.deadline(self, away_by: Int) -> Deadline? {
   unbooked = try @tides.last_call(away_by, away_by)
   tide = try @tides.arrival.last_tide(unbooked.arrives)
   in_time = @slots.partition_point(slot => slot.soonest.leaves <= away_by)
-  booked = try @enter_by.get(in_time - 1)
+  booked = try @latest_entry_so_far.get(in_time - 1)
 
   prove every slot in @slots {
     every landfall: Int {
@@ -329,31 +333,32 @@ pub fn Berth.deadline(self, away_by: Int) -> Deadline? {
   Deadline { planned: unbooked.arrives, delayed: min(tide.closes, booked) }
 }
 
-pub spec fn is_under(to: Port, booking: Booking, landfall: Int, margin: Int, call: Call) -> Bool {
-  keeps_to(booking, call.arrives, call.leaves)
-    and has_in_hand(to, booking, landfall, margin, call.arrives)
+// The named booking is the first that the call keeps to with the margin in hand.
+pub spec fn is_first_booking(
+  to: Port,
+  landfall: Int,
+  margin: Int,
+  arrives: Int,
+  leaves: Int,
+  named: Size,
+) -> Bool {
+  named < to.bookings.size
+    and keeps_with_margin(to, to.bookings[named], landfall, margin, arrives, leaves)
+    and every earlier in 0..named {
+      not keeps_with_margin(to, to.bookings[earlier], landfall, margin, arrives, leaves)
+    }
 }
 
-// The position of the first booking that the call keeps to, and that leaves her the margin.
-pub fn Berth.booking_for(self, landfall: Int, margin: Margin, call: Call) -> Size? {
+// The position of the booking that she calls under.
+pub fn Berth.booking_for(self, landfall: Int, margin: Margin, call: Call) -> Size {
   proved require can_call(@to, landfall, margin, call.arrives, call.leaves)
-  claim if result is none {
-    every booking in @to.bookings { not is_under(@to, booking, landfall, margin, call) }
-  }
-
-  claim if result is some(at) {
-    at < @to.bookings.size
-      and is_under(@to, @to.bookings[at], landfall, margin, call)
-      and every earlier in 0..at {
-        not is_under(@to, @to.bookings[earlier], landfall, margin, call)
-      }
-  }
+  claim never panics
+  claim is_first_booking(@to, landfall, margin, call.arrives, call.leaves, result)
 
   // This is the call that she would make after the delay, which never brings either time forward.
-  late = try @tides.first_call(max(landfall + margin, call.arrives), call.leaves)
+  late = @tides.first_call(max(landfall + margin, call.arrives), call.leaves)
+    else panic("she has the margin")
   @to.bookings.find_where(booking => {
-    [call, late].all(
-      made => booking.arrival.has(made.arrives) and booking.departure.has(made.leaves)
-    )
-  })
+    booking.allows(call.arrives, call.leaves) and booking.allows(late.arrives, late.leaves)
+  }) else panic("the call has a booking")
 }

@@ -114,7 +114,7 @@ test "it takes the booking and the times that trying every minute does" (
   for landfall in 0..=46 {
     choice = times(to, landfall, margin).map(((arrives, leaves)) => {
       taken = Berth(to).booking_for(landfall, margin, Call { arrives, leaves })
-      (arrives, leaves, Int(taken else panic("a call has a booking")))
+      (arrives, leaves, Int(taken))
     })
 
     usable = pairs.filter(pair => model_choice(to, landfall + margin, [pair]) is not none)

@@ -1,9 +1,9 @@
 // What the port agents are told of each call: its booking, and its times by the port's clocks.
 import time { Offset }
-import ./berth { Berth, Call, has_in_hand }
+import ./berth { Berth, Call, is_first_booking }
 import ./comparison { Comparison }
 import ./timetable { Passage, has_margin }
-import ./voyage { Booking, Margin, Port, Time, any_time, keeps_to }
+import ./voyage { Margin, Port, Time, any_time }
 
 // `clock` is what a clock shows that's `offset` minutes ahead of UTC.
 pub data LocalTime { clock: Time, offset: Offset }
@@ -22,17 +22,9 @@ fn local_time(utc: Time, offset: Offset) -> LocalTime {
   LocalTime { clock, offset }
 }
 
-// The call keeps to the booking, which leaves her the margin.
-spec fn will_do(to: Port, booking: Booking, margin: Int, passage: Passage) -> Bool {
-  keeps_to(booking, passage.arrives, passage.leaves)
-    and has_in_hand(to, booking, passage.departs + passage.pace.minutes, margin, passage.arrives)
-}
-
-// The booking that's named will do, and none that's listed before it would.
 spec fn describes(call: ListedCall, to: Port, margin: Int, passage: Passage) -> Bool {
-  call.booking < to.bookings.size
-    and will_do(to, to.bookings[call.booking], margin, passage)
-    and (every at in 0..call.booking { not will_do(to, to.bookings[at], margin, passage) })
+  landfall = passage.departs + passage.pace.minutes
+  is_first_booking(to, landfall, margin, passage.arrives, passage.leaves, call.booking)
     and shows(call.arrives, passage.arrives, to.bookings[call.booking].arrival_offset)
     and shows(call.leaves, passage.leaves, to.bookings[call.booking].departure_offset)
     and call.stay == passage.leaves - passage.arrives
@@ -46,7 +38,6 @@ fn listed_call(to: Port, margin: Margin, passage: Passage) -> ListedCall {
 
   call = Call { arrives: Time(passage.arrives), leaves: Time(passage.leaves) }
   booking = Berth(to).booking_for(passage.departs + passage.pace.minutes, margin, call)
-    else panic("a valid call has a booking")
   ListedCall {
     booking,
     arrives: local_time(call.arrives, to.bookings[booking].arrival_offset),

@@ -115,7 +115,10 @@ fn find_breach(priced: PricedLeg, departs: Int, passage: Passage) -> Breach? {
   if passage.leaves < passage.arrives + to.min_stay { return :short_stay }
   if passage.leaves > any_time.closes { return :past_calendar }
   if not is_within(to.departure_tides, passage.leaves) { return :no_tide }
-  if to.find_booking(passage.arrives, passage.leaves) is none { return :off_booking }
+  if not to.bookings.any(booking => booking.allows(passage.arrives, passage.leaves)) {
+    return :off_booking
+  }
+
   none
 }
 

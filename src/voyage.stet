@@ -117,16 +117,10 @@ pub spec fn keeps_to_one(bookings: [Booking], arrives: Int, leaves: Int) -> Bool
   any booking in bookings { keeps_to(booking, arrives, leaves) }
 }
 
-// The position of the first booking that both times keep to.
-pub fn Port.find_booking(self, arrives: Int, leaves: Int) -> Size? {
-  claim (result is not none) == keeps_to_one(@bookings, arrives, leaves)
-  claim if result is some(at) {
-    at < @bookings.size
-      and keeps_to(@bookings[at], arrives, leaves)
-      and every earlier in 0..at { not keeps_to(@bookings[earlier], arrives, leaves) }
-  }
+pub fn Booking.allows(self, arrives: Int, leaves: Int) -> Bool {
+  claim result == keeps_to(self, arrives, leaves)
 
-  @bookings.find_where(booking => booking.arrival.has(arrives) and booking.departure.has(leaves))
+  @arrival.has(arrives) and @departure.has(leaves)
 }
 
 // The first minute from `time` on that's inside one of the windows.
