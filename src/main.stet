@@ -20,11 +20,13 @@ Options is cli.Cli { file as "FILE" }
 
 fn read_options() -> Options { cli.read<Options>("steady-speeds", prints_help: false) }
 
-fn complain(exit_code: u8, message: Str) -> u8 {
-  io.report(exit_code, "steady-speeds: {system.unquoted_line(message)}")
+fn complain(exit_code: u8, message: LogLine) -> u8 {
+  io.report(exit_code, "steady-speeds: {message}")
 }
 
-fn lost_output(e: io.Error) -> u8 { complain(3, "the output is incomplete: {e}") }
+fn lost_output(e: io.Error) -> u8 {
+  complain(3, system.unquoted_line("the output is incomplete: {e}"))
+}
 
 fn print_help(lines: [LogLine]) -> u8 {
   io.write_stdout(lines.map(line => "{line}\n").join("")) catch e { return lost_output(e) }
@@ -64,7 +66,7 @@ fn main() -> u8 {
   }
 
   voyage = voyage_file.parse(io.reader_or_stdin(options.file?.path()).read_all()) catch e {
-    return complain(2, "{e}")
+    return complain(2, system.unquoted_line("{e}"))
   }
 
   comparison = compare(voyage) catch e { return complain(1, report.explain(voyage, e)) }
@@ -76,9 +78,7 @@ fn main() -> u8 {
 
   io.write_stdout(output) catch e { return lost_output(e) }
 
-  for cut in report.margin_cuts(comparison) {
-    Log.line("steady-speeds: {system.unquoted_line(cut)}")
-  }
+  for cut in report.cut_warnings(comparison) { Log.line("steady-speeds: {cut}") }
 
   0
 }

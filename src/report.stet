@@ -1,5 +1,10 @@
 // The text that the ship and the port agents are given.
+//
+// A name from the file mustn't be able to add a line or control the terminal. So names are used as
+// they are, and all text leaves through something that makes it safe: `unicode.format_table`,
+// `paragraph`, or for standard error, `system.unquoted_line`.
 import printf
+import system
 import time
 import unicode
 import ./call_list { LocalTime, list_calls }
@@ -18,6 +23,12 @@ fn date_and_time(minute: Time) -> Text {
   moment = Moment.from_seconds(minute * 60)
   clock = time.time_of_day(moment)
   "{time.date(moment)} {clock.hour.zero_pad(2)}:{clock.minute.zero_pad(2)}"
+}
+
+fn leg_label(at: Size, leg: Leg) -> Text { "leg {at + 1}, to {leg.to.name}" }
+
+fn paragraph(lines: [Text]) -> Text {
+  lines.map(line => printf.replace_control_chars(line)).join("\n") + "\n"
 }
 
 // On a leg with no open water, the pace's own speed may be above every limit, so it's not shown.
@@ -85,16 +96,16 @@ fn time_summary(comparison: Comparison) -> Text {
   parts =
     "{hours(sums.sailing)} sailing, {hours(sums.waiting)} waiting and {hours(sums.in_port)} in port"
   length = last.leaves - comparison.voyage.departs
-  "The voyage takes {hours(length)}: {parts}. It ends at {date_and_time(Time(last.leaves))}.\n"
+  "The voyage takes {hours(length)}: {parts}. It ends at {date_and_time(Time(last.leaves))}."
 }
 
-fn fuel_summary(comparison: Comparison) -> Text {
+fn fuel_summary(comparison: Comparison) -> List<Text> {
   new_fuel = comparison.new_totals.fuel
   old_fuel = comparison.old_fuel
   verdict = match comparison.old_fault {
     some(fault) => {
-      name = printf.replace_control_chars(comparison.voyage.legs[fault.leg].leg.to.name)
-      "The old timetable isn't valid: leg {fault.leg + 1}, to {name}, {fault.breach.message}."
+      leg = leg_label(fault.leg, comparison.voyage.legs[fault.leg].leg)
+      "The old timetable isn't valid: {leg}, {fault.breach.message}."
     }
     none if new_fuel == old_fuel => "The old timetable already burns as little as it can."
     none => {
@@ -103,34 +114,38 @@ fn fuel_summary(comparison: Comparison) -> Text {
     }
   }
 
-  "New fuel: {tonnes(new_fuel)} t\nOld fuel: {tonnes(old_fuel)} t\n{verdict}\n"
+  ["New fuel: {tonnes(new_fuel)} t", "Old fuel: {tonnes(old_fuel)} t", verdict]
 }
 
 // A line for each leg that keeps less than the margin that was asked for.
-pub fn margin_cuts(comparison: Comparison) -> List<Text> {
+fn margin_cuts(comparison: Comparison) -> List<Text> {
   var lines = List<Text>()
   for at, priced in comparison.voyage.legs {
     (wanted, kept) = (priced.leg.margin, comparison.margins[at])
     if kept == wanted { continue }
-    leg = "leg {at + 1}, to {printf.replace_control_chars(priced.leg.to.name)}"
+    leg = leg_label(at, priced.leg)
     lines.push("The margin on {leg}, is cut from {hours(wanted)} to {hours(kept)}.")
   }
 
   lines
 }
 
+// The report's lines on cut margins, just as it shows them, for standard error.
+pub fn cut_warnings(comparison: Comparison) -> List<LogLine> {
+  margin_cuts(comparison).map(cut => system.unquoted_line(printf.replace_control_chars(cut)))
+}
+
 pub fn render(from: Str, comparison: Comparison) -> Text {
-  origin = printf.replace_control_chars(from)
   var sections: List<Text> = [
-    "From {origin}. Times are UTC, durations are hours:minutes, and fuel is in tonnes.\n",
+    paragraph(["From {from}. Times are UTC, durations are hours:minutes, and fuel is in tonnes."]),
     passage_table(comparison),
   ]
 
   if slow_zone_table(comparison) is some(zones) { sections.push(zones) }
-  sections.push(time_summary(comparison))
-  sections.push(fuel_summary(comparison))
+  sections.push(paragraph([time_summary(comparison)]))
+  sections.push(paragraph(fuel_summary(comparison)))
   cuts = margin_cuts(comparison)
-  if not cuts.is_empty() { sections.push(cuts.join("\n") + "\n") }
+  if not cuts.is_empty() { sections.push(paragraph(cuts)) }
   sections.join("\n")
 }
 
@@ -145,8 +160,7 @@ fn last_tide_note(comparison: Comparison) -> Text? {
   to = (try comparison.voyage.legs.last()).leg.to
   last = try comparison.new_passages.last()
   if is_within(to.arrival_tides, last.leaves) { return none }
-  name = printf.replace_control_chars(to.name)
-  "The stay at {name} ends off the listed tides, so she can't sail then.\n"
+  paragraph(["The stay at {to.name} ends off the listed tides, so she can't sail then."])
 }
 
 pub fn render_calls(comparison: Comparison) -> Text {
@@ -170,7 +184,7 @@ fn soonest_time(minute: Int) -> Text {
   "{date_and_time(known)} UTC"
 }
 
-pub fn explain(voyage: Voyage, impossible: Impossible) -> Text {
+pub fn explain(voyage: Voyage, impossible: Impossible) -> LogLine {
   reason = match impossible.obstacle {
     :windows_miss_tides => "none of its windows is on a tide"
     :too_late(landfall) =>
@@ -180,5 +194,6 @@ pub fn explain(voyage: Voyage, impossible: Impossible) -> Text {
     :no_booking(_) => "no booking that she can reach lets her leave"
   }
 
-  "leg {impossible.leg + 1}, to {voyage.legs[impossible.leg].to.name}, can't be sailed: {reason}"
+  leg = leg_label(impossible.leg, voyage.legs[impossible.leg])
+  system.unquoted_line("{leg}, can't be sailed: {reason}")
 }

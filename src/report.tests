@@ -59,7 +59,7 @@ test "a name can't add a line to the report" {
 }
 
 fn outcome(voyage: Voyage) -> Text {
-  render(voyage.from, compare(voyage)) catch e { explain(voyage, e) }
+  render(voyage.from, compare(voyage)) catch e { "{explain(voyage, e)}" }
 }
 
 test "the order of windows and tides changes nothing that's printed" (
