@@ -3,7 +3,7 @@ import time { Offset }
 import ./berth { Berth, Call, is_first_booking }
 import ./comparison { Comparison }
 import ./timetable { Passage, has_margin }
-import ./voyage { Margin, Port, Time, any_time }
+import ./voyage { Margin, Port, Time, any_time, is_within }
 
 // `clock` is what a clock shows that's `offset` minutes ahead of UTC.
 pub data LocalTime { clock: Time, offset: Offset }
@@ -61,4 +61,12 @@ pub fn list_calls(comparison: Comparison) -> List<ListedCall> {
   List.filled_by(legs.size, at => {
     listed_call(legs[at].leg.to, comparison.margins[at], comparison.new_passages[at])
   })
+}
+
+// The last port, if her stay there ends off its tides. She needs no tide to end the voyage, but its
+// agent has to be told that she can't sail then.
+pub fn port_left_off_tide(comparison: Comparison) -> read Port? {
+  to = (try comparison.voyage.legs.last()).leg.to
+  last = try comparison.new_passages.last()
+  if is_within(to.listed_tides(), last.leaves) { none } else { to }
 }

@@ -7,10 +7,10 @@ import printf
 import system
 import time
 import unicode
-import ./call_list { LocalTime, list_calls }
+import ./call_list { LocalTime, list_calls, port_left_off_tide }
 import ./comparison { Comparison }
 import ./refusal { Impossible }
-import ./voyage { Leg, Speed, Time, Voyage, is_within }
+import ./voyage { Leg, Speed, Time, Voyage }
 
 type Tenths = Decimal(1)
 type Thousandths = Decimal(3)
@@ -155,14 +155,6 @@ fn with_offset(local: LocalTime) -> Text {
   "{date_and_time(local.clock)} {sign}{(minutes / 60).zero_pad(2)}:{(minutes % 60).zero_pad(2)}"
 }
 
-// She needs no tide to end the voyage, so only the last port's arrival tides are the listed ones.
-fn last_tide_note(comparison: Comparison) -> Text? {
-  to = (try comparison.voyage.legs.last()).leg.to
-  last = try comparison.new_passages.last()
-  if is_within(to.arrival_tides, last.leaves) { return none }
-  paragraph(["The stay at {to.name} ends off the listed tides, so she can't sail then."])
-}
-
 pub fn render_calls(comparison: Comparison) -> Text {
   var rows: List<List<Text>> = [["Port", "Booking", "Arrives", "Leaves", "In port"]]
   for at, call in list_calls(comparison) {
@@ -176,7 +168,9 @@ pub fn render_calls(comparison: Comparison) -> Text {
   }
 
   calls = unicode.format_table(rows, [:left, :right, :left, :left, :right])
-  if last_tide_note(comparison) is some(note) { "{calls}\n{note}" } else { calls }
+  to = port_left_off_tide(comparison) else return calls
+  note = paragraph(["The stay at {to.name} ends off the listed tides, so she can't sail then."])
+  "{calls}\n{note}"
 }
 
 fn soonest_time(minute: Int) -> Text {

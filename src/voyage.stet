@@ -46,6 +46,10 @@ pub data Port {
   min_stay: Minutes,
 }
 
+// The tides that the file lists. She needs one to enter any port, but none to leave the last, so
+// `departure_tides` may not have them.
+pub fn Port.listed_tides(self) -> [Window] { @arrival_tides }
+
 // `open_water` is the part of the leg that's in no slow zone, and `margin` is what we'd like her to
 // have in hand at its port.
 pub data Leg { open_water: Distance, slow_zones: List<SlowZone>, to: Port, margin: Margin = 0 }
