@@ -52,8 +52,9 @@ spec fn keeps_berth(leg: Leg, passage: Passage, delay: Int) -> Bool {
 }
 
 pub fn compare(asked: Voyage) -> Comparison {
-  // Comparison's claims are about its own fields. These tie them to what was asked, and to what the
-  // C module answered.
+  // 1. Where the figures come from. Comparison's claims are about its own fields, and these tie
+  //    them
+  // to what was asked, and to what the C module answered.
   claim if succeeds { is_same_voyage(asked, result.voyage) }
   claim if succeeds {
     every priced in result.voyage.legs { has_estimated_fuel(asked.ship, priced) }
@@ -64,21 +65,21 @@ pub fn compare(asked: Voyage) -> Comparison {
     result.old_fault == first_fault(result.voyage, result.old_passages)
   }
 
-  // These say what must never happen to the ship, straight from the voyage that was asked for, and
-  // without `is_valid`.
+  // 2. The timetable. These say what must never happen to the ship, straight from the voyage that
+  // was asked for, and without `is_valid`.
   claim if succeeds { result.new_passages.size == asked.legs.size }
 
-  // She's never turned away, and never aground.
+  // She's never aground.
   claim if succeeds {
     every at, passage in result.new_passages {
       to = asked.legs[at].to
-      to.bookings.any(booking => booking.arrival.opens <= passage.arrives <= booking.arrival.closes)
-        and to.arrival_tides.any(tide => tide.opens <= passage.arrives <= tide.closes)
+      to.arrival_tides.any(tide => tide.opens <= passage.arrives <= tide.closes)
         and to.departure_tides.any(tide => tide.opens <= passage.leaves <= tide.closes)
     }
   }
 
-  // She never leaves with passengers still ashore, or outstays the booking that she came in on.
+  // She's never turned away, never leaves with passengers still ashore, and never outstays the
+  // booking that she came in on.
   claim if succeeds {
     every at, passage in result.new_passages {
       any booking in asked.legs[at].to.bookings {
@@ -115,7 +116,8 @@ pub fn compare(asked: Voyage) -> Comparison {
     }
   }
 
-  // A head wind never loses her the berth or the tide, if it's within the margin that she kept.
+  // 3. Margins. A head wind never loses her the berth or the tide, if it's within the margin that
+  // she kept.
   claim if succeeds {
     every at, passage in result.new_passages {
       keeps_berth(asked.legs[at], passage, result.margins[at])
@@ -131,11 +133,10 @@ pub fn compare(asked: Voyage) -> Comparison {
   // burn more than a valid old timetable.
   claim every orders: List<Order> {
     wanted = asked.legs.map(leg => leg.margin)
-    if can_be_sailed_by(asked, orders) and leave_margins(asked, wanted, orders) {
-      succeeds
-        and (result.margins == wanted
-          or (result.old_fault is none
-            and fuel_of(as_timetable(asked, result.voyage, orders)) > result.old_fuel))
+    if succeeds and can_be_sailed_by(asked, orders) and leave_margins(asked, wanted, orders) {
+      result.margins == wanted
+        or (result.old_fault is none
+          and fuel_of(as_timetable(asked, result.voyage, orders)) > result.old_fuel)
     }
   }
 
@@ -148,22 +149,27 @@ pub fn compare(asked: Voyage) -> Comparison {
     }
   }
 
-  // She's never kept at home when there are orders that she could obey, with margins or without.
-  // Nor is she made to burn more than such orders would, if they leave her the same margins.
+  // 4. Fuel. She's never made to burn more than other orders would, if they leave her the same
+  // margins.
   claim every orders: List<Order> {
-    if can_be_sailed_by(asked, orders) {
-      succeeds
-        and if leave_margins(asked, result.margins, orders) {
-          result.new_totals.fuel <= fuel_of(as_timetable(asked, result.voyage, orders))
-        }
+    if succeeds
+        and can_be_sailed_by(asked, orders)
+        and leave_margins(asked, result.margins, orders) {
+      result.new_totals.fuel <= fuel_of(as_timetable(asked, result.voyage, orders))
     }
   }
 
   // On a voyage with no margins, no orders at all would burn less.
   claim every orders: List<Order> {
-    if can_be_sailed_by(asked, orders) and asked.legs.all(leg => leg.margin == 0) {
-      succeeds and result.new_totals.fuel <= fuel_of(as_timetable(asked, result.voyage, orders))
+    if succeeds and can_be_sailed_by(asked, orders) and asked.legs.all(leg => leg.margin == 0) {
+      result.new_totals.fuel <= fuel_of(as_timetable(asked, result.voyage, orders))
     }
+  }
+
+  // 5. Refusals. She's never kept at home when there are orders that she could obey, whatever
+  // margins were asked for.
+  claim every orders: List<Order> {
+    if can_be_sailed_by(asked, orders) { succeeds }
   }
 
   // If she is kept at home, the reason that's given is true of the port that's named.
