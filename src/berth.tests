@@ -1,4 +1,4 @@
-import ./samples { Small, booked_port, booking, window }
+import ./samples { Small, Span, booked_port, booking, model_allows, window, window_of, windows_of }
 import ./voyage { Booking, Window, any_time }
 
 fn times(to: Port, landfall: Int, margin: Margin = 0) -> (Int, Int)? {
@@ -63,18 +63,16 @@ test "she lacks the margin if the delay would cost her the tide to leave on" {
   expect [90, 91].map(landfall => times(to, landfall, 30)) == [(90, 150), none]
 }
 
-fn model_has(span: Window, minute: Int) -> Bool { span.opens <= minute and minute <= span.closes }
-
-// The ticket's rule. It tries every minute to leave, then every minute to enter, then every
-// booking and tide to enter on, of those that are `usable`.
+// She takes the call that leaves soonest, then the one that enters soonest, and then the first
+// listed booking. This tries every minute, with each booking and tide to enter on that's `usable`.
 fn model_choice(to: Port, landfall: Int, usable: [(Int, Window)]) -> (Int, Int, Int)? {
   for leaves in landfall..=60 {
-    if not to.departure_tides.any(tide => model_has(tide, leaves)) { continue }
+    if not model_allows(to.departure_tides, leaves) { continue }
     for arrives in landfall..=leaves - to.min_stay {
       for (at, tide) in usable {
-        if not model_has(tide, arrives) { continue }
+        if not model_allows([tide], arrives) { continue }
         booked = to.bookings[at]
-        if model_has(booked.arrival, arrives) and model_has(booked.departure, leaves) {
+        if model_allows([booked.arrival], arrives) and model_allows([booked.departure], leaves) {
           return (arrives, leaves, at)
         }
       }
@@ -84,23 +82,21 @@ fn model_choice(to: Port, landfall: Int, usable: [(Int, Window)]) -> (Int, Int, 
   none
 }
 
-fn span_of(span: (Small, Small)) -> Window { window(2 * span.0, 2 * span.0 + span.1) }
-
-fn bookings_of(drafts: [((Small, Small), (Small, Small)?)]) -> List<Booking> {
+fn bookings_of(drafts: [(Span, Span?)]) -> List<Booking> {
   drafts.map(((arrival, departure)) => Booking {
-    arrival: span_of(arrival),
-    departure: departure.map(span => span_of(span)) else any_time,
+    arrival: window_of(arrival),
+    departure: departure.map(span => window_of(span)) else any_time,
   })
 }
 
 test "it takes the booking and the times that trying every minute does" (
-  drafts: List<((Small, Small), (Small, Small)?)>,
-  drawn_tides: List<(Small, Small)>,
+  drafts: List<(Span, Span?)>,
+  drawn_tides: List<Span>,
   stay: Small,
   drawn_margin: Small,
 ) {
   bookings = bookings_of(drafts)
-  tides: List<Window> = if each(true, false) { drawn_tides.map(span_of) } else { [any_time] }
+  tides: List<Window> = if each(true, false) { windows_of(drawn_tides) } else { [any_time] }
   to = booked_port(bookings, stay, tides)
   margin = each(0, drawn_margin)
   var pairs = List<(Int, Window)>()
@@ -123,12 +119,12 @@ test "it takes the booking and the times that trying every minute does" (
 }
 
 test "a deadline allows just the landfalls from which she's away in time" (
-  drafts: List<((Small, Small), (Small, Small)?)>,
-  drawn_tides: List<(Small, Small)>,
+  drafts: List<(Span, Span?)>,
+  drawn_tides: List<Span>,
   stay: Small,
   margin: Small,
 ) {
-  tides: List<Window> = if each(true, false) { drawn_tides.map(span_of) } else { [any_time] }
+  tides: List<Window> = if each(true, false) { windows_of(drawn_tides) } else { [any_time] }
   to = booked_port(bookings_of(drafts), stay, tides)
   port_berth = Berth(to)
   for landfall in -16..=46 {

@@ -7,6 +7,11 @@ pub const liner = Ship { min_speed: 80, max_speed: 200, burn_at_max_speed: 96_00
 
 pub fn window(opens: Time, closes: Time) -> Window { Window { opens, closes } }
 
+// The tests' models ask this, and not the program's own `is_within` or `Window.has`.
+pub fn model_allows(windows: [Window], minute: Int) -> Bool {
+  windows.any(each_window => each_window.opens <= minute and minute <= each_window.closes)
+}
+
 pub fn booking(
   arrival: Window,
   leave_from: Time = any_time.opens,
@@ -42,16 +47,30 @@ pub fn cruise(legs: [Leg]) -> Voyage { Voyage { ship: liner, from: "Home", depar
 // drawn relative to its leg, so that most voyages can be sailed, and many only just.
 pub type Small = Int where 0 <= it <= 15
 pub data Draft { miles: Small, zone: (Small, Small)?, stay: Small, windows: Spans, tides: Spans? }
-pub type Spans = [(Small, Small); 2]
+pub type Spans = [Span; 2]
+
+// A drawn window's start and length.
+pub type Span = (Small, Small)
+
+// Its start is counted from `from` in steps of `spacing` minutes, and its length in steps of
+// `unit`.
+pub fn window_of(span: Span, from: Int = 0, spacing: Int = 2, unit: Int = 1) -> Window {
+  opens = from + span.0 * spacing
+  window(opens, opens + span.1 * unit)
+}
+
+pub fn windows_of(spans: [Span], from: Int = 0, spacing: Int = 2, unit: Int = 1) -> List<Window> {
+  spans.map(span => window_of(span, from, spacing, unit))
+}
 
 pub fn voyage_of(drafts: [Draft]) -> Voyage {
   var legs = List<Leg>()
   for at, draft in drafts {
-    windows = draft.windows.map(((start, size)) => window(at * 16 + start, at * 16 + start + size))
+    windows = windows_of(draft.windows, from: at * 16, spacing: 1)
     tides: List<Window> = match draft.tides {
       some(spans) => [
-        window(at * 16 + spans[0].0, at * 16 + spans[0].0 + spans[0].1),
-        window(at * 16 + 12 + spans[1].0, at * 16 + 12 + spans[1].0 + spans[1].1),
+        window_of(spans[0], from: at * 16, spacing: 1),
+        window_of(spans[1], from: at * 16 + 12, spacing: 1),
       ]
       none => [any_time]
     }

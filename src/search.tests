@@ -1,6 +1,6 @@
 import ./pricing { price }
 import ./samples { Draft, cruise, deep_port, open_leg, tidal_port, voyage_of, window }
-import ./samples { Limits, Small, booked_port, booking, with_limits }
+import ./samples { Limits, Small, booked_port, booking, model_allows, with_limits }
 import ./timetable { first_fault, totals }
 import ./voyage { Booking, Leg, Voyage, Window, any_time }
 
@@ -83,10 +83,6 @@ test "a margin can be had flat out, but not a minute more" {
   legs = [open_leg(1000, deep_port([window(0, 330)]))]
   expect speeds(plan(legs, 30)) == [200]
   expect plan(legs, 31) fails DeadEnd { leg: 0, .. }
-}
-
-fn model_allows(windows: [Window], minute: Int) -> Bool {
-  windows.any(each_window => each_window.opens <= minute and minute <= each_window.closes)
 }
 
 // Every pair of minutes at which she may enter on the tide, and leave, under the booking.

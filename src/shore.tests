@@ -1,7 +1,7 @@
 // These tests call the real C code.
 import ./pricing { Pace }
-import ./samples { Draft, Small, cruise, deep_port, liner, open_leg, tidal_port, voyage_of, window }
-import ./samples { Limits, booked_port, booking, with_limits }
+import ./samples { Draft, Span, cruise, deep_port, liner, open_leg, tidal_port, voyage_of, window }
+import ./samples { Limits, booked_port, booking, windows_of, with_limits }
 import ./voyage { DailyBurn, Distance, Port, SlowZone, any_time }
 
 test "half the speed burns a quarter of the fuel" {
@@ -120,7 +120,9 @@ fn model_minutes(leg: Leg, speed: Int) -> Int {
   (leg.open_water * 60).ceil_div(speed) + in_zones
 }
 
-// The old module's rule, as NOTES.md gives it.
+// The old module aims for the middle of the first allowed window that it can reach, at the lowest
+// speed that gets there, or else sails flat out. She leaves as soon as the stay, the tide and a
+// booking for that arrival allow. If none does, she goes by the stay and the tide alone.
 fn model_passage(ship: Ship, leg: Leg, departs: Int) -> Passage {
   soonest = departs + model_minutes(leg, ship.max_speed)
   var reachable = List<(Int, Int)>()
@@ -190,15 +192,14 @@ test "the old timetable follows its rule for any ship, date and port" (voyage: V
   expect old_timetable(voyage) == model_timetable(voyage)
 }
 
-fn windows_of(spans: [(Small, Small)]) -> List<Window> {
-  spans.map(((start, size)) => window(250 + 10 * start, 250 + 10 * (start + size)))
-}
-
 test "the old timetable follows its rule when many windows and tides overlap" (
-  windows: List<(Small, Small)>,
-  tides: List<(Small, Small)>,
+  windows: List<Span>,
+  tides: List<Span>,
 ) {
-  to = tidal_port(windows_of(windows), windows_of(tides))
+  to = tidal_port(
+    windows_of(windows, from: 250, spacing: 10, unit: 10),
+    windows_of(tides, from: 250, spacing: 10, unit: 10),
+  )
   voyage = cruise([open_leg(each(800, 1000, 1200, 1500), to)])
   expect old_timetable(voyage) == model_timetable(voyage)
 }

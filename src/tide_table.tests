@@ -1,4 +1,4 @@
-import ./samples { Small, window }
+import ./samples { Span, window, windows_of }
 import ./voyage { first_within }
 
 test "a short tide inside a long one doesn't hide it" {
@@ -6,8 +6,8 @@ test "a short tide inside a long one doesn't hide it" {
   expect [0, 31, 60, 61, 81].map(time => tides.first_from(time)) == [10, 31, 60, 70, none]
 }
 
-test "it finds what reading every tide finds" (spans: List<(Small, Small)>) {
-  listed = spans.map(((start, size)) => window(2 * start, 2 * start + size))
+test "it finds what reading every tide finds" (spans: List<Span>) {
+  listed = windows_of(spans)
   tides = TideTable(listed)
   for time in -1..=46 { expect tides.first_from(time) == first_within(listed, time) }
 }
