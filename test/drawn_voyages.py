@@ -7,12 +7,11 @@ it's drawn and with limits on leaving, and each of those with margins too.
 import copy
 import random
 from collections import Counter
-from functools import cache, partial
 
-from report_check import (
-    call_at, check_report, date, file_of, first_within, fuel, local, margins_to_keep, minute_of,
-    old_timetable, read, run, sailing, window,
-)
+from model import BURNS_TOO_MUCH, CANT_BE_SAILED, KEPT, affordable_margins, best, paces_of, read, refusal
+from program import run
+from report_check import check_report
+from voyage_files import file_of, local, minute_of, window
 
 
 def draw_windows(rng, count, earliest, latest, longest):
@@ -64,72 +63,11 @@ def limit_leaving(rng, file):
                 booking[field] = local(minute, rng.choice([0, 60, -30, 345, -1439]))
 
 
-def with_margins(rng, file):
+def with_drawn_margins(rng, file):
     changed = copy.deepcopy(file)
     for leg in changed["legs"]:
         leg["margin_minutes"] = rng.choice([0, 20, rng.randint(1, 30), rng.randint(1, 120)])
     return changed
-
-
-def refusal(voyage):
-    """Why the voyage can't be sailed even flat out, or None if it can."""
-    now = 0
-    for number, leg in enumerate(voyage.legs, 1):
-        start = f"steady-speeds: leg {number}, to {leg.to}, can't be sailed:"
-        if not leg.allowed:
-            return f"{start} none of its windows is on a tide\n"
-        landfall = now + sailing(leg, voyage.speeds[-1])
-        arrives = first_within(leg.allowed, landfall)
-        if arrives is None:
-            return f"{start} the ship can't get there before {date(landfall)} UTC, when no allowed window is left\n"
-        ready = arrives + leg.min_stay
-        if first_within(leg.exits, ready) is None:
-            return f"{start} the stay can't end before {date(ready)} UTC, when no tide is left\n"
-        call = call_at(leg, landfall)
-        if call is None:
-            return f"{start} no booking that she can reach lets her leave\n"
-        now = call.leaves
-    return None
-
-
-def paces_of(voyage):
-    """For each leg, the minutes and the fuel at each speed."""
-    return [
-        [(sailing(leg, knots), fuel(voyage, leg, knots)) for knots in voyage.speeds]
-        for leg in voyage.legs
-    ]
-
-
-def best(voyage, paces, margins):
-    """The least fuel over every choice of speeds and the soonest end for that fuel, or None."""
-    leaving = {0: 0}
-    for leg, leg_paces, margin in zip(voyage.legs, paces, margins):
-        call_from = cache(partial(call_at, leg, margin=margin))
-        departures, leaving = leaving, {}
-        for departs, so_far in departures.items():
-            for minutes, burn in leg_paces:
-                if call := call_from(departs + minutes):
-                    leaving[call.leaves] = min(leaving.get(call.leaves, so_far + burn), so_far + burn)
-    return min(((total, ends) for ends, total in leaving.items()), default=None)
-
-
-def affordable_margins(voyage, paces):
-    """The margins that she keeps, if none may cost her the voyage or burn more than a valid old timetable."""
-    old_speeds, old_fault = old_timetable(voyage)
-    old_fuel = sum(fuel(voyage, leg, knots) for leg, knots in zip(voyage.legs, old_speeds))
-
-    def can_keep(margins):
-        found = best(voyage, paces, margins)
-        if found is None:
-            fate = "a margin can't be sailed"
-        elif not old_fault and found[0] > old_fuel:
-            fate = "a margin burns too much"
-        else:
-            fate = "a margin is kept"
-        seen[fate] += 1
-        return fate == "a margin is kept"
-
-    return margins_to_keep(voyage, can_keep)
 
 
 # The draws have to reach each way in which a run can end.
@@ -148,26 +86,28 @@ ENDINGS = [
     "ends off the listed tides",
 ]
 
-MARGIN_FATES = ["a margin is kept", "a margin can't be sailed", "a margin burns too much"]
-
-seen = Counter()
+MARGIN_FATES = [KEPT, CANT_BE_SAILED, BURNS_TOO_MUCH]
 
 
 def check(seed, file, paces):
+    """Returns the endings and the fates of margins that this file reached."""
     voyage, result, call_list = read(file), run(file), run(file, "--calls")
+    fates = []
     try:
         if reason := refusal(voyage):
             for each in (result, call_list):
                 assert (each.returncode, each.stdout, each.stderr) == (1, "", reason), each
         else:
-            margins = affordable_margins(voyage, paces)
+            margins, fates = affordable_margins(voyage, paces)
             found = check_report(voyage, margins, result, call_list)
             assert found == best(voyage, paces, margins), result
     except AssertionError as error:
         raise AssertionError(f"with seed {seed}: {file}") from error
-    seen.update(ending for ending in ENDINGS if ending in result.stdout + result.stderr + call_list.stdout)
+    printed = result.stdout + result.stderr + call_list.stdout
+    return fates + [ending for ending in ENDINGS if ending in printed]
 
 
+seen = Counter()
 for seed in range(1000):
     rng = random.Random(seed)
     file = draw_file(rng)
@@ -175,7 +115,7 @@ for seed in range(1000):
     limit_leaving(rng, limited)
     paces = paces_of(read(file))
     for drawn in (file, limited):
-        check(seed, drawn, paces)
-        check(seed, with_margins(rng, drawn), paces)
+        seen.update(check(seed, drawn, paces))
+        seen.update(check(seed, with_drawn_margins(rng, drawn), paces))
 
 assert all(seen[ending] >= 5 for ending in ENDINGS + MARGIN_FATES), seen

@@ -1,12 +1,12 @@
 #!/usr/bin/env python3
 """Checks the built program's report on large voyages."""
 import re
-import resource
 from functools import cache
 
-from report_check import (
-    call_at, check_report, file_of, local, margins_to_keep, minute_of, read, run, sailing, window,
-)
+from model import CANT_BE_SAILED, KEPT, call_at, margins_to_keep, read, sailing
+from program import run, run_within
+from report_check import check_report
+from voyage_files import file_of, local, minute_of, window
 
 
 def world_cruise(leg_count, window_minutes):
@@ -45,7 +45,7 @@ def largest_numbers():
     return file_of({"min_knots": 0.1, "max_knots": 100, "tonnes_per_day_at_max": 10000}, legs)
 
 
-def with_margins(file, too_long=()):
+def with_fixed_margins(file, too_long=()):
     """Each leg wants half an hour in hand, but those in `too_long` want a whole day."""
     for at, leg in enumerate(file["legs"]):
         leg["margin_minutes"] = 1440 if at in too_long else 30
@@ -59,15 +59,16 @@ def margins_flat_out(voyage):
         leg = voyage.legs[at]
         return call_at(leg, departs + sailing(leg, voyage.speeds[-1]), margin)
 
-    def can_keep(margins):
+    def fate_of(margins):
         now = 0
         for at, margin in enumerate(margins):
             if (call := next_call(at, now, margin)) is None:
-                return False
+                return CANT_BE_SAILED
             now = call.leaves
-        return True
+        return KEPT
 
-    return margins_to_keep(voyage, can_keep)
+    kept, _ = margins_to_keep(voyage, fate_of)
+    return kept
 
 
 def check(file, cuts=0):
@@ -79,7 +80,7 @@ def check(file, cuts=0):
 
 def check_every_margin_cut():
     """The fuel runs out here, so the margins that she keeps are taken from what's printed."""
-    file = with_margins(world_cruise(leg_count=100, window_minutes=24 * 60), too_long=range(100))
+    file = with_fixed_margins(world_cruise(leg_count=100, window_minutes=24 * 60), too_long=range(100))
 
     # She's held in each port and can't make up much time, so she's never a whole day early.
     for leg in file["legs"]:
@@ -87,10 +88,7 @@ def check_every_margin_cut():
         leg["windows"][0]["leave_from"] = local(minute_of(leg["windows"][0]["opens"]) + 720 + 480)
     file["ship"]["max_knots"] = 19
 
-    before = resource.getrusage(resource.RUSAGE_CHILDREN).ru_utime
-    result = run(file)
-    seconds = resource.getrusage(resource.RUSAGE_CHILDREN).ru_utime - before
-    assert seconds < 5, f"it took {seconds:.0f} s"
+    result = run_within(5, file)
     kept = [60 * int(hours) + int(minutes) for hours, minutes in re.findall(r"(\d+):(\d+)\.", result.stderr)]
     assert len(kept) == 100, kept
     check_report(read(file), kept, result, run(file, "--calls"))
@@ -100,6 +98,6 @@ check(world_cruise(leg_count=300, window_minutes=24 * 60))
 check(world_cruise(leg_count=100, window_minutes=7 * 24 * 60))
 check(booked_cruise(leg_count=300))
 check(largest_numbers())
-check(with_margins(world_cruise(leg_count=300, window_minutes=24 * 60)))
-check(with_margins(booked_cruise(leg_count=300), too_long=range(0, 300, 7)), cuts=13)
+check(with_fixed_margins(world_cruise(leg_count=300, window_minutes=24 * 60)))
+check(with_fixed_margins(booked_cruise(leg_count=300), too_long=range(0, 300, 7)), cuts=13)
 check_every_margin_cut()

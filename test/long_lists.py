@@ -3,9 +3,8 @@
 
 Each run needs a second or two of processor time, where the square would take half a minute or more.
 """
-import resource
-
-from report_check import date, file_of, local, run, window
+from program import run_within
+from voyage_files import date, file_of, local, window
 
 COUNT = 100_000
 CPU_SECONDS = 15
@@ -16,14 +15,11 @@ LEG = {"to": "Port", "miles": 10, "min_stay_minutes": 0}
 
 
 def check(legs, ends, tonnes, cuts=0):
-    before = resource.getrusage(resource.RUSAGE_CHILDREN).ru_utime
-    result = run(file_of(SHIP, legs))
-    seconds = resource.getrusage(resource.RUSAGE_CHILDREN).ru_utime - before
+    result = run_within(CPU_SECONDS, file_of(SHIP, legs))
     lines = result.stderr.splitlines()
     assert (result.returncode, len(lines)) == (0, cuts), lines[:5]
     assert all(line.endswith("is cut from 0:01 to 0:00.") for line in lines), lines[:5]
     assert f"It ends at {date(ends)}.\n\nNew fuel: {tonnes:.3f} t\n" in result.stdout
-    assert seconds < CPU_SECONDS, f"it took {seconds:.0f} s"
 
 
 def many_windows_and_tides():
