@@ -7,6 +7,7 @@ it's drawn and with limits on leaving, and each of those with margins too.
 import copy
 import random
 from collections import Counter
+from concurrent.futures import ThreadPoolExecutor
 
 from model import BURNS_TOO_MUCH, CANT_BE_SAILED, KEPT, affordable_margins, best, paces_of, read, refusal
 from program import run
@@ -107,15 +108,21 @@ def check(seed, file, paces):
     return fates + [ending for ending in ENDINGS if ending in printed]
 
 
-seen = Counter()
-for seed in range(1000):
+def check_seed(seed):
     rng = random.Random(seed)
     file = draw_file(rng)
     limited = copy.deepcopy(file)
     limit_leaving(rng, limited)
     paces = paces_of(read(file))
+    reached = []
     for drawn in (file, limited):
-        seen.update(check(seed, drawn, paces))
-        seen.update(check(seed, with_drawn_margins(rng, drawn), paces))
+        reached += check(seed, drawn, paces)
+        reached += check(seed, with_drawn_margins(rng, drawn), paces)
+    return reached
+
+
+# Most of the time goes on starting the program, so a few seeds are checked at once.
+with ThreadPoolExecutor(4) as pool:
+    seen = Counter(each for reached in pool.map(check_seed, range(1000)) for each in reached)
 
 assert all(seen[ending] >= 5 for ending in ENDINGS + MARGIN_FATES), seen
