@@ -102,6 +102,7 @@ pub fn Search.advance(edit self, margin: Margin) {
   at = @margins.size
   departures = call_at(@landfalls, @voyage.legs[at].leg.to, margin)
   proof sail_and_call_are_complete(@frontiers[at], @voyage.legs[at], margin, @landfalls, departures)
+  @landfalls = []  // This frees their memory before the next ones need it.
   @landfalls = sail_leg(@voyage, at + 1, departures)
   @frontiers.push(departures)
   @margins.push(margin)
