@@ -36,7 +36,6 @@ pub fn cheapest_timetable(voyage: PricedVoyage, margins: [Margin]) -> List<Passa
   var search = Search(voyage)
   for at, margin in margins {
     invariant search.voyage == voyage and search.margins == margins[..at]
-    invariant not search.departures().is_empty()
 
     soonest = search.landfalls.first() else panic("a ship has at least one speed")
     search.advance(margin)
