@@ -121,9 +121,9 @@ times, however many are, so those wide-open 100 legs can take a minute and 700 M
 
 ## What's proved and what's only tested
 It's proved that the plan keeps to the bookings, the tides, the stays and the speed limits, and that
-its minutes add up. No timetable with the same margins burns less, and the plan never burns more than
-a valid old one. No margin is cut further than it has to be, and a voyage that can be sailed is never
-refused. Reading the file, printing the answer and the C module are only tested.
+its minutes add up. No timetable that keeps those rules with the same margins burns less, and the plan
+never burns more than a valid old one. No margin is cut further than it has to be, and a voyage that can
+be sailed is never refused. Reading the file, printing the answer and the C module are only tested.
 
 ### The proofs in detail
 The proofs hold for any voyage, in any run that finishes, whatever figures the C code returns. That the
