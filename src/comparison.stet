@@ -53,8 +53,7 @@ spec fn keeps_berth(leg: Leg, passage: Passage, delay: Int) -> Bool {
 
 pub fn compare(asked: Voyage) -> Comparison {
   // 1. Where the figures come from. Comparison's claims are about its own fields, and these tie
-  //    them
-  // to what was asked, and to what the C module answered.
+  // them to what was asked, and to what the C module answered.
   claim if succeeds { is_same_voyage(asked, result.voyage) }
   claim if succeeds {
     every priced in result.voyage.legs { has_estimated_fuel(asked.ship, priced) }

@@ -3,6 +3,8 @@
 // wait. So along a frontier the time gets worse and the fuel falls, and it has at most one way for
 // each minute.
 
+// What a frontier holds. The searches' own claims compare times and fuel directly, as `covers`
+// does, so they would catch a slip in either of these.
 pub trait Choice: Plain + Equal {
   is_as_timely_as(self, other: Self) -> Bool
   burns_no_more_than(self, other: Self) -> Bool
